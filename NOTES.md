@@ -1,0 +1,15 @@
+# Notes
+
+## Open questions for the owner
+- **What are the farm's grades?** SPEC.md names none, so the caller passes the limits for length and shape. The defaults are guesses for young shells, and no trade standard.
+- **What is a convincing neck, and what gives a clump away?** These are settings too. There were no photographs to try them on, so check them against a few trays that were counted by hand.
+- **Should grit be counted?** Every foreground pixel needs a label, but a speck is no oyster. So specks get a list of their own, `debris`, and no grade.
+
+## Rules that must always hold
+1. Every pixel of shell has exactly one label, and no pixel of bare tray has one.
+2. Every label is reported exactly once with its true area, so the areas add up to the mask's area.
+3. A shell that's cut by the picture's edge never gets a size grade.
+4. A clump that can't be split never gets a size grade.
+5. A dividing line stays only at a convincing neck, so one oyster isn't counted as two.
+6. An oyster's size grade is the one that its length falls in.
+7. A call that's refused leaves my label image as it was.
