@@ -1,0 +1,24 @@
+// The pixels of a picture, which are numbered row by row from the top left.
+
+// Labels and pixel numbers are kept in 32 bits.
+pub const max_pixels = (1 << 32) - 1
+
+pub type Side = Int where 1 <= it <= max_pixels
+
+pub data Grid { width: Side, height: Side } where width * height <= max_pixels
+
+// x grows to the right, and y downward.
+pub data Point { x: Int, y: Int }
+
+pub fn Grid.size(self) -> Size { @width * @height }
+
+pub fn Grid.has(self, point: Point) -> Bool { 0 <= point.x < @width and 0 <= point.y < @height }
+
+pub fn Grid.index(self, point: Point) -> Int { point.y * @width + point.x }
+
+pub fn Grid.point(self, index: Size) -> Point { Point { x: index % @width, y: index / @width } }
+
+pub fn Point.squared_distance(self, other: Point) -> Int {
+  (dx, dy) = (@x - other.x, @y - other.y)
+  dx * dx + dy * dy
+}
