@@ -22,3 +22,17 @@ pub fn Point.squared_distance(self, other: Point) -> Int {
   (dx, dy) = (@x - other.x, @y - other.y)
   dx * dx + dy * dy
 }
+
+pub fn Point.plus(self, step: Point) -> Point { Point { x: @x + step.x, y: @y + step.y } }
+
+// The steps to a pixel's eight neighbors.
+pub const neighbor_steps: [Point; 8] = [
+  Point { x: -1, y: 0 },
+  Point { x: 0, y: -1 },
+  Point { x: 1, y: 0 },
+  Point { x: 0, y: 1 },
+  Point { x: -1, y: -1 },
+  Point { x: 1, y: -1 },
+  Point { x: -1, y: 1 },
+  Point { x: 1, y: 1 },
+]

@@ -1,7 +1,7 @@
 // Masks for the tests to work on.
 
 import random
-import ./grid { Grid }
+import ./grid { Grid, Point }
 
 pub data Picture { grid: Grid, pixels: List<u8> }
 
@@ -16,6 +16,11 @@ pub fn Picture.parse(drawing: Str) -> Picture {
   Picture { grid: Grid { width: rows[0].size, height: rows.size }, pixels }
 }
 
+// A dot is bare tray, and a digit is a label.
+pub fn parse_labels(drawing: Str) -> List<u32> {
+  drawing.replace("\n", "").replace(".", "0").bytes.map(digit => u32(digit - '0'))
+}
+
 pub type SmallSide = Int where 1 <= it <= 20
 
 // Scattered pixels. The seed also chooses how dense they are, from none to all.
@@ -25,3 +30,26 @@ pub fn Picture.noise(width: SmallSide, height: SmallSide, seed: u32) -> Picture 
   pixels = List.filled_by(width * height, _ => u8(rng.below(10) < tenths))
   Picture { grid: Grid { width, height }, pixels }
 }
+
+// Its sizes are in pixels, and it's turned clockwise from lying along a row.
+pub data Oval { x: F64, y: F64, length: F64, width: F64, degrees: F64 = 0.0 }
+
+pub fn disc(x: F64, y: F64, diameter: F64) -> Oval {
+  Oval { x, y, length: diameter, width: diameter }
+}
+
+pub fn Oval.has(self, point: Point) -> Bool {
+  (dx, dy) = (F64(point.x) - @x, F64(point.y) - @y)
+  (sin, cos) = (@degrees.to_radians().sin(), @degrees.to_radians().cos())
+  (along, across) = ((dx * cos + dy * sin) / @length, (dy * cos - dx * sin) / @width)
+  along * along + across * across <= 0.25
+}
+
+pub fn Picture.of_ovals(width: Int, height: Int, ovals: [Oval]) -> Picture {
+  grid = Grid { width, height }
+  pixels = List.filled_by(grid.size(), at => u8(ovals.any(oval => oval.has(grid.point(at)))))
+  Picture { grid, pixels }
+}
+
+// A label image that holds rubbish, as a caller's may.
+pub fn Picture.stale_labels(self) -> List<u32> { List.filled(@pixels.size, u32(77)) }

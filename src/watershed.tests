@@ -1,0 +1,47 @@
+import ./pictures { Picture, SmallSide, disc, parse_labels }
+
+test "basins are numbered from the deepest, and join across corners" {
+  picture = Picture.parse("""
+    #...###
+    .#..###
+    ....###
+    """)
+  var labels = picture.stale_labels()
+  expect flood(picture.grid, picture.pixels, edit labels) == [4, 1]
+  expect labels == parse_labels("""
+    2...111
+    .2..111
+    ....111
+    """)
+}
+
+test "the basins of two discs stop at the line across their neck, at any angle" {
+  angle = F64(each(0..12) * 15 + 7).to_radians()
+  (dx, dy) = (angle.cos(), angle.sin())
+  discs = [-1.0, 1.0].map(side => disc(50.0 + side * 18.0 * dx, 50.0 + side * 18.0 * dy, 48.0))
+  picture = Picture.of_ovals(100, 100, discs)
+  var labels = picture.stale_labels()
+  _ = flood(picture.grid, picture.pixels, edit labels)
+
+  // Rounding to pixels can seed a third, thin basin along the neck, which lies on both sides.
+  for at, label in labels {
+    point = picture.grid.point(at)
+    past_neck = F64(point.x - 50) * dx + F64(point.y - 50) * dy
+    if label == 1 { expect past_neck <= 1.5 }
+    if label == 2 { expect past_neck >= -1.5 }
+  }
+}
+
+test "a basin's center is its deepest pixel" (width: SmallSide, height: SmallSide, seed: u32) {
+  picture = Picture.noise(width, height, seed)
+  var labels = picture.stale_labels()
+  center_depths = flood(picture.grid, picture.pixels, edit labels)
+
+  var deepest = List.filled(center_depths.size + 1, u32(0))
+  for at, squared_depth in depth.squared_depths(picture.grid, picture.pixels) {
+    deepest[labels[at]] = max(deepest[labels[at]], squared_depth)
+  }
+
+  expect deepest[0] == 0 and deepest[1..] == center_depths
+  expect center_depths.reversed().is_sorted()
+}
