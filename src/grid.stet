@@ -23,6 +23,8 @@ pub fn Point.squared_distance(self, other: Point) -> Int {
   dx * dx + dy * dy
 }
 
+pub fn Point.distance(self, other: Point) -> F64 { F64(@x - other.x).hypot(F64(@y - other.y)) }
+
 pub fn Point.plus(self, step: Point) -> Point { Point { x: @x + step.x, y: @y + step.y } }
 
 // The steps to a pixel's eight neighbors.

@@ -1,6 +1,7 @@
 // Masks for the tests to work on.
 
 import random
+import ./depth
 import ./grid { Grid, Point }
 
 pub data Picture { grid: Grid, pixels: List<u8> }
@@ -51,5 +52,21 @@ pub fn Picture.of_ovals(width: Int, height: Int, ovals: [Oval]) -> Picture {
   Picture { grid, pixels }
 }
 
+pub fn Picture.depths(self) -> List<u32> { depth.squared_depths(@grid, @pixels) }
+
 // A label image that holds rubbish, as a caller's may.
 pub fn Picture.stale_labels(self) -> List<u32> { List.filled(@pixels.size, u32(77)) }
+
+// A few shells thrown anywhere, so that some touch, some overlap and some cross the edge.
+pub fn Picture.heap(seed: u32) -> Picture {
+  var rng = random.new(seed)
+  ovals = List.filled_by(8, _ => Oval {
+    x: 48.0 * rng.float(),
+    y: 40.0 * rng.float(),
+    length: 10.0 + 8.0 * rng.float(),
+    width: 5.0 + 5.0 * rng.float(),
+    degrees: 180.0 * rng.float(),
+  })
+
+  Picture.of_ovals(48, 40, ovals)
+}

@@ -3,7 +3,6 @@
 // Every local peak of depth seeds a basin, so a shell usually gets several. It's easier to judge a
 // dividing line once it's drawn than to choose the right seeds beforehand.
 
-import ./depth
 import ./grid { Grid, neighbor_steps }
 
 // Whether the pixels of shell, and no others, have labels, which run from 1 to `count`.
@@ -12,13 +11,12 @@ pub spec fn covers(labels: [u32], mask: [u8], count: Int) -> Bool {
     and every at in 0..mask.size { (labels[at] != 0) == (mask[at] != 0) and labels[at] <= count }
 }
 
-// Labels each pixel with its basin, and returns the squared depth of each basin's center. Basin 1
-// comes first, and none is deeper than an earlier one.
-pub fn flood(grid: Grid, mask: [u8], edit labels: [u32]) -> List<u32> {
-  require mask.size == grid.size(), labels.size == mask.size
+// Labels each pixel with its basin, and returns the depth of each basin's center. Basin 1 comes
+// first, and none is deeper than an earlier one. All the depths are squared.
+pub fn flood(grid: Grid, mask: [u8], depths: [u32], edit labels: [u32]) -> List<u32> {
+  require mask.size == grid.size(), depths.size == mask.size, labels.size == mask.size
   claim covers(labels, mask, result.size)
 
-  depths = depth.squared_depths(grid, mask)
   order = deepest_first(mask, depths)
   var center_depths = List<u32>(), discs = List.filled(mask.size, u32(0))
   labels.fill(0)

@@ -7,7 +7,7 @@ test "basins are numbered from the deepest, and join across corners" {
     ....###
     """)
   var labels = picture.stale_labels()
-  expect flood(picture.grid, picture.pixels, edit labels) == [4, 1]
+  expect flood(picture.grid, picture.pixels, picture.depths(), edit labels) == [4, 1]
   expect labels == parse_labels("""
     2...111
     .2..111
@@ -21,7 +21,7 @@ test "the basins of two discs stop at the line across their neck, at any angle" 
   discs = [-1.0, 1.0].map(side => disc(50.0 + side * 18.0 * dx, 50.0 + side * 18.0 * dy, 48.0))
   picture = Picture.of_ovals(100, 100, discs)
   var labels = picture.stale_labels()
-  _ = flood(picture.grid, picture.pixels, edit labels)
+  _ = flood(picture.grid, picture.pixels, picture.depths(), edit labels)
 
   // Rounding to pixels can seed a third, thin basin along the neck, which lies on both sides.
   for at, label in labels {
@@ -35,10 +35,10 @@ test "the basins of two discs stop at the line across their neck, at any angle" 
 test "a basin's center is its deepest pixel" (width: SmallSide, height: SmallSide, seed: u32) {
   picture = Picture.noise(width, height, seed)
   var labels = picture.stale_labels()
-  center_depths = flood(picture.grid, picture.pixels, edit labels)
+  center_depths = flood(picture.grid, picture.pixels, picture.depths(), edit labels)
 
   var deepest = List.filled(center_depths.size + 1, u32(0))
-  for at, squared_depth in depth.squared_depths(picture.grid, picture.pixels) {
+  for at, squared_depth in picture.depths() {
     deepest[labels[at]] = max(deepest[labels[at]], squared_depth)
   }
 

@@ -1,0 +1,136 @@
+// Keeps the watershed's dividing lines that cross a convincing neck, and removes the others.
+
+import graph { UnionFind }
+import ./depth
+import ./grid { Grid, Point, neighbor_steps }
+import ./watershed { covers }
+
+// Rounding an outline to pixels can pinch it by about a pixel on each side.
+const min_pinch = 2.0
+
+// The widths are in pixels, and `body_width` is that of the thinner of the two sides.
+fn is_convincing(neck_width: F64, body_width: F64, max_neck_ratio: F64) -> Bool {
+  neck_width <= max_neck_ratio * body_width and neck_width + min_pinch <= body_width
+}
+
+// Labels each pixel with its region, and returns the number of regions. They're numbered in the
+// order that a scan of the rows meets them.
+pub fn split(grid: Grid, mask: [u8], max_neck_ratio: F64, edit labels: [u32]) -> Size {
+  require mask.size == grid.size(), labels.size == mask.size
+  claim covers(labels, mask, result)
+
+  depths = depth.squared_depths(grid, mask)
+  center_depths = watershed.flood(grid, mask, depths, edit labels)
+  groups = merge_doubtful(dividing_lines(grid, depths, labels), center_depths, max_neck_ratio)
+  relabel(edit labels, groups)
+}
+
+// A dividing line. `low` and `high` are the corners of the smallest box around it, in half pixels
+// since it runs between pixels, and `squared_depth` is that of its deepest point.
+type Line { low: Point, high: Point, squared_depth: u32 }
+
+fn Line.include(edit self, other: Line) {
+  @low = Point { x: min(@low.x, other.low.x), y: min(@low.y, other.low.y) }
+  @high = Point { x: max(@high.x, other.high.x), y: max(@high.y, other.high.y) }
+  @squared_depth = max(@squared_depth, other.squared_depth)
+}
+
+// A line is measured from end to end, across any gaps, or a hole in one shell's silhouette would
+// pass for a pair of narrow necks. Its depth counts too, as a short line deep in a shell is no
+// neck.
+fn Line.neck_width(self) -> F64 {
+  max(@low.distance(@high) / 2.0 + 1.0, width_at(@squared_depth))
+}
+
+// A depth reaches to the middle of a bare pixel, which is half a pixel outside the shell.
+fn width_at(squared_depth: u32) -> F64 { 2.0 * F64(squared_depth).sqrt() - 1.0 }
+
+// The line between each pair of basins that touch, with the lower label first.
+type Lines = Map<(u32, u32), Line>
+
+fn dividing_lines(grid: Grid, depths: [u32], labels: [u32]) -> Lines {
+  var lines = Lines()
+  for at, label in labels {
+    if label == 0 { continue }
+    here = grid.point(at)
+    for step in neighbor_steps {
+      there = here.plus(step)
+      if not grid.has(there) { continue }
+      neighbor = grid.index(there)
+      if labels[neighbor] <= label { continue }
+
+      between = here.plus(there)
+      line = Line { low: between, high: between, squared_depth: min(depths[at], depths[neighbor]) }
+      lines.get_or_insert((label, labels[neighbor]), line).include(line)
+    }
+  }
+
+  lines
+}
+
+// Returns each label's group, which is named after its deepest basin.
+fn merge_doubtful(take lines: Lines, center_depths: [u32], max_neck_ratio: F64) -> List<Size> {
+  // A merge can join two short lines into a doubtful one, so this goes on until nothing changes.
+  var groups = UnionFind.new()
+  while merge_once(edit groups, lines, center_depths, max_neck_ratio) {
+    lines = lines_between(edit groups, lines)
+  }
+
+  groups.labels(center_depths.size + 1)
+}
+
+// Returns whether it merged anything. The widest necks go first, so that a shell's own basins have
+// come together by the time that its true necks are judged.
+fn merge_once(
+  edit groups: UnionFind,
+  lines: Lines,
+  center_depths: [u32],
+  max_neck_ratio: F64,
+) -> Bool {
+  var widest_first = lines.map((pair, line) => (pair, line.neck_width())), has_merged = false
+  widest_first.sort_by(((_, neck_width)) => -neck_width)
+  for ((a, b), neck_width) in widest_first {
+    // A set's root is its lowest number, so the higher root is the thinner group's deepest basin.
+    thinner = max(groups.find(a), groups.find(b))
+    if not is_convincing(neck_width, width_at(center_depths[thinner - 1]), max_neck_ratio) {
+      if groups.union(a, b) { has_merged = true }
+    }
+  }
+
+  has_merged
+}
+
+fn lines_between(edit groups: UnionFind, lines: Lines) -> Lines {
+  var joined = Lines()
+  for (a, b), line in lines {
+    (first, second) = (u32(groups.find(a)), u32(groups.find(b)))
+    if first != second {
+      joined.get_or_insert((min(first, second), max(first, second)), line).include(line)
+    }
+  }
+
+  joined
+}
+
+// Gives the basins of each group one label, and returns the number of groups.
+fn relabel(edit labels: [u32], groups: [Size]) -> Size {
+  claim every at, label in labels { (label != 0) == ((old labels)[at] != 0) and label <= result }
+
+  var group_labels = List.filled(groups.size, u32(0)), count: u32 = 0
+  for at in 0..labels.size {
+    invariant every label in group_labels { label <= count }
+    invariant every i in 0..at { labels[i] <= count }
+    invariant every i, label in labels { (label != 0) == ((old labels)[i] != 0) }
+
+    if labels[at] == 0 { continue }
+    group = groups[labels[at]]
+    if group_labels[group] == 0 {
+      count += 1
+      group_labels[group] = count
+    }
+
+    labels[at] = group_labels[group]
+  }
+
+  count
+}
