@@ -14,6 +14,10 @@ pub fn Grid.size(self) -> Size { @width * @height }
 
 pub fn Grid.has(self, point: Point) -> Bool { 0 <= point.x < @width and 0 <= point.y < @height }
 
+pub fn Grid.is_on_edge(self, point: Point) -> Bool {
+  point.x == 0 or point.y == 0 or point.x == @width - 1 or point.y == @height - 1
+}
+
 pub fn Grid.index(self, point: Point) -> Int { point.y * @width + point.x }
 
 pub fn Grid.point(self, index: Size) -> Point { Point { x: index % @width, y: index / @width } }
