@@ -1,0 +1,103 @@
+// Decides whether a region is one whole oyster, and if so what its grades are.
+
+import ./outline { Measures }
+
+// The farm's limits. Start from `default_settings`, and change the ones that you need to.
+pub data Settings {
+  // A dividing line stays only if its neck is at most this part of the thinner side's width.
+  // It's above 0 and below 1.
+  max_neck_ratio: F64 = 0.8,
+  // A region is a clump if its two deepest notches add up to more than this part of its width.
+  max_notch_ratio: F64 = 0.2,
+  // Anything shorter is debris.
+  min_length_mm: F64 = 4.0,
+  // Anything longer is a clump.
+  max_length_mm: F64 = 80.0,
+  // The lengths at which size grades 1, 2 and so on begin, in rising order. Grade 0 is below them.
+  grade_starts_mm: [F64] = default_grade_starts_mm,
+  // An oyster is oval, and not round, once its length is this many times its width.
+  oval_elongation: F64 = 1.3,
+  // It's long once its length is this many times its width.
+  long_elongation: F64 = 2.0,
+}
+
+const default_grade_starts_mm = [10.0, 15.0, 20.0, 30.0, 45.0]
+
+// The setting that's out of range, out of order, or not a finite number.
+pub type BadSetting = neck_ratio | notch_ratio | length_range | grade_starts | elongations
+
+pub fn Settings.fault(self) -> BadSetting? {
+  if not 0.0 < @max_neck_ratio < 1.0 { return :neck_ratio }
+  if not rises_from(0.0, [@max_notch_ratio]) { return :notch_ratio }
+  if not 0.0 <= @min_length_mm <= @max_length_mm < F64.infinity() { return :length_range }
+  if not rises_from(0.0, @grade_starts_mm) { return :grade_starts }
+  if not 1.0 <= @oval_elongation <= @long_elongation < F64.infinity() { return :elongations }
+  none
+}
+
+fn rises_from(floor: F64, limits: [F64]) -> Bool {
+  limits.all(limit => floor < limit < F64.infinity())
+    and every at in 1..limits.size { limits[at - 1] < limits[at] }
+}
+
+pub type Shape = round | oval | long
+
+// What's known of one whole oyster.
+pub data Grade {
+  // The greatest distance across the shell.
+  length_mm: F64,
+  // The narrowest slot that its silhouette would pass through.
+  width_mm: F64,
+  // How many of `grade_starts_mm` its length has reached.
+  size: Size,
+  shape: Shape,
+}
+
+pub type Verdict = graded(Grade) | cut | clump | debris
+
+pub fn judge(
+  measures: Measures,
+  touches_edge: Bool,
+  mm_per_pixel: F64,
+  settings: Settings,
+) -> Verdict {
+  // Nothing is known about the part that's outside the picture, however small the rest is.
+  if touches_edge { return :cut }
+
+  length_mm = measures.length * mm_per_pixel
+  if length_mm < settings.min_length_mm { return :debris }
+  if length_mm > settings.max_length_mm or is_notched(measures, settings) { return :clump }
+
+  :graded(Grade {
+    length_mm,
+    width_mm: measures.width * mm_per_pixel,
+    size: size_grade(length_mm, settings.grade_starts_mm),
+    shape: shape_of(measures.length / measures.width, settings),
+  })
+}
+
+// The steps in a smooth shell's outline make notches that add up to less than this many pixels.
+const min_notch_depth = 2.0
+
+fn is_notched(measures: Measures, settings: Settings) -> Bool {
+  measures.notch_depth >= min_notch_depth
+    and measures.notch_depth > settings.max_notch_ratio * measures.width
+}
+
+// Whether a length has reached the start of this size grade, and not that of the next.
+pub spec fn falls_in(length_mm: F64, size: Int, starts_mm: [F64]) -> Bool {
+  0 <= size <= starts_mm.size
+    and (size == 0 or starts_mm[size - 1] <= length_mm)
+    and (size == starts_mm.size or not starts_mm[size] <= length_mm)
+}
+
+fn size_grade(length_mm: F64, starts_mm: [F64]) -> Size {
+  claim falls_in(length_mm, result, starts_mm)
+
+  starts_mm.find_where(start => not start <= length_mm) else starts_mm.size
+}
+
+fn shape_of(elongation: F64, settings: Settings) -> Shape {
+  if elongation >= settings.long_elongation { return :long }
+  if elongation >= settings.oval_elongation { :oval } else { :round }
+}

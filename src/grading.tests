@@ -1,0 +1,57 @@
+// The sizes are in pixels of half a millimeter.
+fn verdict_on(length: F64, width: F64, notch_depth: F64 = 0.0) -> Verdict {
+  judge(Measures { length, width, notch_depth }, false, 0.5, Settings {})
+}
+
+test "a whole oyster is graded in millimeters" {
+  expect verdict_on(50.0, 30.0)
+    == :graded(Grade { length_mm: 25.0, width_mm: 15.0, size: 3, shape: :oval })
+}
+
+test "a length on a limit gets the larger grade" {
+  expect [9.99, 10.0, 19.99, 20.0, 500.0].map(length => size_grade(length, [10.0, 20.0]))
+    == [0, 1, 1, 2, 2]
+  expect size_grade(12.0, []) == 0
+}
+
+test "an elongation on a limit gets the longer shape" {
+  expect [1.0, 1.29, 1.3, 1.99, 2.0].map(ratio => shape_of(ratio, Settings {}))
+    == [:round, :round, :oval, :oval, :long]
+}
+
+test "what's too short is debris, and what's too long is a clump" {
+  expect verdict_on(7.9, 6.0) is :debris
+  expect verdict_on(8.0, 6.0) is :graded(_)
+  expect verdict_on(160.0, 90.0) is :graded(_)
+  expect verdict_on(160.1, 90.0) is :clump
+}
+
+test "deep notches make a clump, but the steps between pixels don't" {
+  expect verdict_on(60.0, 40.0, 8.0) is :graded(_)
+  expect verdict_on(60.0, 40.0, 8.1) is :clump
+  expect verdict_on(9.0, 5.0, 1.9) is :graded(_)
+}
+
+test "whatever touches the edge is cut" (measures: Measures) {
+  expect judge(measures, true, 0.5, Settings {}) is :cut
+}
+
+test "no setting may be negative, infinite or NaN" {
+  bad = each(-1.0, F64.infinity(), 0.0 / 0.0)
+  expect Settings { max_neck_ratio: bad }.fault() == :neck_ratio
+  expect Settings { max_notch_ratio: bad }.fault() == :notch_ratio
+  expect Settings { min_length_mm: bad }.fault() == :length_range
+  expect Settings { max_length_mm: bad }.fault() == :length_range
+  expect Settings { grade_starts_mm: [bad] }.fault() == :grade_starts
+  expect Settings { oval_elongation: bad }.fault() == :elongations
+  expect Settings { long_elongation: bad }.fault() == :elongations
+}
+
+test "limits have to be in order" {
+  expect Settings {}.fault() is none
+  expect Settings { grade_starts_mm: [], min_length_mm: 0.0 }.fault() is none
+  expect Settings { max_neck_ratio: each(0.0, 1.0) }.fault() == :neck_ratio
+  expect Settings { min_length_mm: 81.0 }.fault() == :length_range
+  expect Settings { grade_starts_mm: [5.0, 9.0, each(8.0, 9.0)] }.fault() == :grade_starts
+  expect Settings { oval_elongation: 2.1 }.fault() == :elongations
+}
