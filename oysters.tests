@@ -1,0 +1,100 @@
+import ./src/pictures { Oval, Picture, SmallSide, disc }
+
+fn mask_of(picture: Picture) -> Mask {
+  Mask { pixels: picture.pixels, width: picture.grid.width, height: picture.grid.height }
+}
+
+// A pixel is half a millimeter.
+fn graded(picture: Picture) -> (Report, List<u32>) {
+  var labels = picture.stale_labels()
+  report = grade_tray(mask_of(picture), 0.5, default_settings(), edit labels)
+  (report, labels)
+}
+
+fn report_on(ovals: [Oval]) -> Report { graded(Picture.of_ovals(120, 100, ovals)).0 }
+
+// The numbers of oysters, cut shells, clumps and specks.
+fn counts(report: Report) -> (Int, Int, Int, Int) {
+  (report.graded.size, report.cut.size, report.clumps.size, report.debris.size)
+}
+
+test "an empty tray has nothing to report" { expect report_on([]) == Report {} }
+
+test "a picture that's all shell is one cut region" {
+  expect counts(report_on([disc(60.0, 50.0, 500.0)])) == (0, 1, 0, 0)
+}
+
+test "touching oysters are each graded" {
+  report = report_on([
+    Oval { x: 40.0, y: 50.0, length: 70.0, width: 28.0, degrees: 90.0 },
+    disc(65.0, 50.0, 25.0),
+  ])
+  expect counts(report) == (2, 0, 0, 0)
+
+  (long, round) = (report.graded[0], report.graded[1])
+  expect long.grade.size == 4 and long.grade.shape == :long
+  expect round.grade.size == 1 and round.grade.shape == :round
+  expect (long.grade.length_mm - 35.0).abs() <= 0.5 and (long.grade.width_mm - 14.0).abs() <= 0.5
+  expect (round.region.center_x - 65.0).abs() <= 0.5 and (round.region.center_y - 50.0).abs() <= 0.5
+}
+
+test "a shell is cut at any of the four edges" {
+  (x, y) = each((10.0, 50.0), (109.0, 50.0), (60.0, 10.0), (60.0, 89.0))
+  expect counts(report_on([disc(x, y, 21.0)])) == (0, 1, 0, 0)
+  expect counts(report_on([disc(x, y, 19.0)])) == (1, 0, 0, 0)
+}
+
+test "an oyster that leans on a cut shell is still graded" {
+  expect counts(report_on([disc(5.0, 50.0, 30.0), disc(33.0, 50.0, 30.0)])) == (1, 1, 0, 0)
+}
+
+test "shells that cross are a clump" {
+  shell = Oval { x: 60.0, y: 50.0, length: 60.0, width: 30.0, degrees: F64(each(0..6) * 15) }
+  expect counts(report_on([shell, Oval { ..shell, degrees: shell.degrees + 80.0 }])) == (0, 0, 1, 0)
+}
+
+test "two round shells that overlap by up to a third are both graded" {
+  report = report_on([disc(35.0, 50.0, 42.0), disc(F64(35 + each(28..44)), 50.0, 42.0)])
+  expect counts(report) == (2, 0, 0, 0)
+}
+
+test "grit is labeled but not graded" {
+  expect counts(report_on([disc(20.0, 20.0, 1.0), disc(40.0, 20.0, 6.0)])) == (0, 0, 0, 2)
+}
+
+test "bad arguments are refused, and the labels are left alone" {
+  var labels = List.filled(6, u32(77))
+  pixels = List.filled(6, u8(1))
+  (mask, settings) = (Mask { pixels, width: 3, height: 2 }, default_settings())
+  for (width, height) in [(0, 2), (3, 0), (-3, -2), (1 << 16, 1 << 16), (1 << 62, 1 << 62)] {
+    expect grade_tray(
+      Mask { pixels, width, height },
+      1.0,
+      settings,
+      edit labels,
+    ) fails :bad_dimensions
+  }
+
+  for scale in [0.0, -1.0, F64.infinity(), 0.0 / 0.0] {
+    expect grade_tray(mask, scale, settings, edit labels) fails :bad_scale
+  }
+
+  expect grade_tray(Mask { ..mask, height: 3 }, 1.0, settings, edit labels) fails :wrong_mask_size
+  expect grade_tray(mask, 1.0, settings, edit labels[..5]) fails :wrong_labels_size
+  expect grade_tray(mask, 1.0, Settings { max_neck_ratio: 2.0 }, edit labels) fails :bad_setting(
+    :neck_ratio
+  )
+  expect labels.all(label => label == 77)
+}
+
+// The claims only speak of calls that return, so this also shows that odd masks don't panic.
+test "every pixel of any mask is accounted for" (width: SmallSide, height: SmallSide, seed: u32) {
+  for picture in [Picture.noise(width, height, seed), Picture.heap(seed)] {
+    (report, labels) = graded(picture)
+    regions =
+      report.graded.map(oyster => oyster.region) + report.cut + report.clumps + report.debris
+    expect labels.map(label => u8(label != 0)) == picture.pixels
+    expect regions.size == report.label_count and regions.all(region => region.area > 0)
+    expect regions.sum(region => region.area) == picture.pixels.count(pixel => pixel != 0)
+  }
+}

@@ -1,0 +1,92 @@
+// Sorts the labeled regions into the size table and the lists of those that get no grade.
+
+import ./grading { Grade, Settings, Verdict, falls_in }
+import ./grid { Grid }
+import ./outline
+import ./tally { Tally, area_of, reaches_edge, tally_labels }
+
+// The pixels that have one label.
+pub data Region {
+  label: u32,
+  // How many pixels have the label.
+  area: Size,
+  // Their mean column and row, where the top left pixel is at 0, 0.
+  center_x: F64,
+  center_y: F64,
+}
+
+// A row of the size table.
+pub data Oyster { region: Region, grade: Grade }
+
+// Every label is in exactly one of the four lists, and each list is in order of label.
+pub data Report {
+  // Labels run from 1 to this.
+  label_count: Size = 0,
+  // The size table, which has the whole, single oysters.
+  graded: List<Oyster> = [],
+  // Whatever touches the picture's edge.
+  cut: List<Region> = [],
+  // Shells that couldn't be split.
+  clumps: List<Region> = [],
+  // Specks that are too short to be oysters.
+  debris: List<Region> = [],
+}
+
+pub spec fn Report.regions(self) -> [Region] {
+  @graded.map(oyster => oyster.region) + @cut + @clumps + @debris
+}
+
+pub spec fn Report.total_area(self) -> Int { @regions().sum(region => region.area) }
+
+pub spec fn Report.lists_each_label_once(self) -> Bool {
+  every label: Int {
+    @regions().count(region => region.label == label) == Int(1 <= label <= @label_count)
+  }
+}
+
+pub fn survey(
+  grid: Grid,
+  labels: [u32],
+  label_count: Size,
+  mm_per_pixel: F64,
+  settings: Settings,
+) -> Report {
+  claim result.label_count == label_count and result.lists_each_label_once()
+  claim every region in result.regions() { region.area == area_of(region.label, labels) }
+  claim result.total_area() == labels.count(label => label != 0)
+  claim every region in result.cut { reaches_edge(region.label, labels, grid.width, grid.height) }
+  claim every oyster in result.graded {
+    not reaches_edge(oyster.region.label, labels, grid.width, grid.height)
+      and falls_in(oyster.grade.length_mm, oyster.grade.size, settings.grade_starts_mm)
+  }
+
+  tallies = tally_labels(grid, labels, label_count)
+  var report = Report {}
+  for done, tally in tallies {
+    invariant report.label_count == done and report.lists_each_label_once()
+    invariant report.total_area() == tallies[..done].sum(earlier => earlier.area)
+
+    measures = outline.measure(grid, labels, tally.first)
+    report.add(tally, grading.judge(measures, tally.touches_edge, mm_per_pixel, settings))
+  }
+
+  report
+}
+
+// Lists the next label.
+fn Report.add(edit self, tally: Tally, verdict: Verdict) {
+  @label_count += 1
+  region = Region {
+    label: u32(@label_count),
+    area: tally.area,
+    center_x: F64(tally.position_sum.x) / F64(tally.area),
+    center_y: F64(tally.position_sum.y) / F64(tally.area),
+  }
+
+  match verdict {
+    :graded(grade) => @graded.push(Oyster { region, grade })
+    :cut => @cut.push(region)
+    :clump => @clumps.push(region)
+    :debris => @debris.push(region)
+  }
+}
