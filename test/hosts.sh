@@ -6,7 +6,8 @@ out=tmp/hosts
 stet build --lib c oysters.stet -o $out
 
 compile() {
-  cc -O2 -Wall -Wextra -Werror -iquote $out "hosts/c/$1.c" $out/liboysters.a -pthread -lm -o "$out/$1"
+  cc -O2 -Wall -Wextra -Werror -iquote $out "hosts/c/$1.c" hosts/c/fake_tray.c \
+    $out/liboysters.a -pthread -lm -o "$out/$1"
 }
 
 # Runs the caller, which has to exit with 1 and give this message.
@@ -21,6 +22,9 @@ refuses() {
 compile test_api
 $out/test_api
 
+compile test_accuracy
+$out/test_accuracy
+
 compile grade_tray
 printf 'P5\n# A comment\n7 3\n255\n......x.xxx..........' | tr . '\000' > $out/small.pgm
 $out/grade_tray $out/small.pgm 4 > $out/small.txt
@@ -30,6 +34,11 @@ oyster      2      2      1        3      12.0      4.0    1 long
 cut         1      6      0        1
 graded: 1, cut: 1, clumps: 0, debris: 0
 END
+
+compile sample_tray
+$out/sample_tray > $out/sample.pgm
+$out/grade_tray $out/sample.pgm 0.25 $out/sample.ppm > $out/sample.txt
+test "$(wc -c < $out/sample.ppm)" -eq $((16 + 1200 * 800 * 3))
 
 printf 'P5 7 3 255 xx' > $out/short.pgm
 refuses "the mask is cut short" $out/short.pgm 1

@@ -1,0 +1,111 @@
+// Grades made-up trays, and compares the reports with the shells that were really there.
+#include "fake_tray.h"
+#include "oysters.h"
+
+#include <assert.h>
+#include <math.h>
+#include <stdio.h>
+#include <stdlib.h>
+#include <time.h>
+
+typedef struct {
+  int inside;       // Shells that weren't reported as cut.
+  int alone;        // Shells that were graded by themselves.
+  int mismeasured;  // Those of them whose length is off by over a pixel and a twentieth.
+  int clumps;       // Rows of the size table that hold most of several shells.
+  int fragments;    // Rows that hold most of no shell.
+} Score;
+
+// Finds the label that has most of each shell's pixels, by Boyer and Moore's majority vote.
+static uint32_t *main_labels(const FakeTray *tray, const uint32_t *labels, size_t size) {
+  uint32_t *leaders = calloc(tray->shell_count + 1, sizeof *leaders);
+  int *leads = calloc(tray->shell_count + 1, sizeof *leads);
+  assert(leaders && leads);
+  for (size_t i = 0; i < size; i++) {
+    int shell = tray->owners[i];
+    if (leads[shell] == 0) leaders[shell] = labels[i];
+    leads[shell] += leaders[shell] == labels[i] ? 1 : -1;
+  }
+
+  free(leads);
+  return leaders;
+}
+
+static Score compare(const FakeTray *tray, const uint32_t *label_of, const oysters_Report *report,
+                     double scale) {
+  Score score = {.inside = tray->shell_count};
+  for (size_t i = 0; i < report->cut.size; i++) {
+    for (int shell = 1; shell <= tray->shell_count; shell++) {
+      score.inside -= label_of[shell] == report->cut.data[i].label;
+    }
+  }
+
+  for (size_t i = 0; i < report->graded.size; i++) {
+    oysters_Oyster oyster = report->graded.data[i];
+    int shells = 0;
+    double length = 0;
+    for (int shell = 1; shell <= tray->shell_count; shell++) {
+      if (label_of[shell] != oyster.region.label) continue;
+      shells++;
+      length = tray->lengths[shell];
+    }
+
+    score.fragments += shells == 0;
+    score.alone += shells == 1;
+    score.clumps += shells > 1;
+    score.mismeasured += shells == 1 && fabs(oyster.grade.length_mm / scale - length) > 1 + length / 20;
+  }
+
+  return score;
+}
+
+static Score try_tray(const char *name, TrayRecipe recipe) {
+  FakeTray tray = make_fake_tray(recipe);
+  size_t size = (size_t)recipe.width * recipe.height;
+  oysters_Mask mask = {.pixels = {tray.pixels, size}, .width = recipe.width, .height = recipe.height};
+  oysters_Settings settings = oysters_default_settings();
+  oysters_MutableU32Slice labels = {malloc(size * sizeof(uint32_t)), size};
+  assert(labels.data);
+  double scale = 22 / recipe.mean_length;
+
+  clock_t start = clock();
+  oysters_ReportOrProblem result = oysters_grade_tray(&mask, scale, &settings, labels);
+  double seconds = (double)(clock() - start) / CLOCKS_PER_SEC;
+  assert(result.kind == oysters_ReportOrProblem_ok);
+
+  uint32_t *label_of = main_labels(&tray, labels.data, size);
+  Score score = compare(&tray, label_of, &result.ok, scale);
+  printf("%s: %d of %d graded alone, %d mismeasured, %d clumps and %d fragments graded, %.2f s\n",
+         name, score.alone, score.inside, score.mismeasured, score.clumps, score.fragments, seconds);
+  fflush(stdout);
+
+  free(label_of);
+  oysters_drop_Report(&result.ok);
+  free(labels.data);
+  free_fake_tray(tray);
+  return score;
+}
+
+// A tray that's nearly half covered, and whose shells are this many pixels long on average.
+static TrayRecipe busy_tray(int mean_length, double max_overlap) {
+  return (TrayRecipe){.width = 32 * mean_length, .height = 24 * mean_length, .shell_count = 800,
+                      .mean_length = mean_length, .max_overlap = max_overlap, .seed = 7};
+}
+
+int main(void) {
+  Score touching = try_tray("touching", busy_tray(125, 0.02));
+  assert(touching.clumps == 0 && touching.fragments == 0);
+  assert(touching.inside >= 700 && touching.alone >= 0.98 * touching.inside);
+  assert(touching.mismeasured <= 0.01 * touching.alone);
+
+  // On harder trays, more shells are left in clumps, and a hidden tip makes a shell look short.
+  Score overlapping = try_tray("overlapping", busy_tray(90, 0.1));
+  assert(overlapping.clumps == 0 && overlapping.fragments == 0);
+  assert(overlapping.inside >= 700 && overlapping.alone >= 0.75 * overlapping.inside);
+  assert(overlapping.mismeasured <= 0.15 * overlapping.alone);
+
+  Score coarse = try_tray("coarse", busy_tray(25, 0.02));
+  assert(coarse.clumps == 0 && coarse.fragments == 0);
+  assert(coarse.inside >= 700 && coarse.alone >= 0.65 * coarse.inside);
+  assert(coarse.mismeasured <= 0.03 * coarse.alone);
+}
