@@ -58,6 +58,12 @@ test "two round shells that overlap by up to a third are both graded" {
   expect counts(report) == (2, 0, 0, 0)
 }
 
+test "a neck that's just too wide to cut makes a clump, and not one large oyster" {
+  (apart, angle) = (F64(each(52..72)) / 2.0, F64(each(0..4) * 15).to_radians())
+  other = disc(35.0 + apart * angle.cos(), 35.0 + apart * angle.sin(), 42.0)
+  expect counts(report_on([disc(35.0, 35.0, 42.0), other])) is (2, 0, 0, 0) | (0, 0, 1, 0)
+}
+
 test "grit is labeled but not graded" {
   expect counts(report_on([disc(20.0, 20.0, 1.0), disc(40.0, 20.0, 6.0)])) == (0, 0, 0, 2)
 }

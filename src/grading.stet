@@ -8,7 +8,7 @@ pub data Settings {
   // It's above 0 and below 1.
   max_neck_ratio: F64 = 0.8,
   // A region is a clump if its two deepest notches add up to more than this part of its width.
-  max_notch_ratio: F64 = 0.2,
+  max_notch_ratio: F64 = 0.16,
   // Anything shorter is debris.
   min_length_mm: F64 = 4.0,
   // Anything longer is a clump.

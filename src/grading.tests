@@ -27,8 +27,8 @@ test "what's too short is debris, and what's too long is a clump" {
 }
 
 test "deep notches make a clump, but the steps between pixels don't" {
-  expect verdict_on(60.0, 40.0, 8.0) is :graded(_)
-  expect verdict_on(60.0, 40.0, 8.1) is :clump
+  expect verdict_on(60.0, 50.0, 8.0) is :graded(_)
+  expect verdict_on(60.0, 50.0, 8.1) is :clump
   expect verdict_on(9.0, 5.0, 1.9) is :graded(_)
 }
 
