@@ -42,3 +42,14 @@ pub const neighbor_steps: [Point; 8] = [
   Point { x: -1, y: 1 },
   Point { x: 1, y: 1 },
 ]
+
+// Returns the first of a pixel's neighbors that passes a test.
+pub fn Grid.find_neighbor(self, index: Size, passes: fn(Size) -> Bool) -> Size? {
+  here = @point(index)
+  for step in neighbor_steps {
+    there = here.plus(step)
+    if @has(there) and passes(@index(there)) { return @index(there) }
+  }
+
+  none
+}

@@ -17,47 +17,72 @@ pub fn flood(grid: Grid, mask: [u8], depths: [u32], edit labels: [u32]) -> List<
   require mask.size == grid.size(), depths.size == mask.size, labels.size == mask.size
   claim covers(labels, mask, result.size)
 
-  order = deepest_first(mask, depths)
-  var center_depths = List<u32>(), discs = List.filled(mask.size, u32(0))
+  centers = find_centers(grid, mask, depths)
+  var discs = List.filled(mask.size, u32(0)), waiting = List<Size>()
   labels.fill(0)
-  for done, at in order {
-    invariant every flooded in order[..done] { labels[flooded] != 0 }
-    invariant every i, label in labels {
-      label <= center_depths.size and (label == 0 or mask[i] != 0)
-    }
+  for basin, at in centers {
+    invariant stays_within(labels, mask, centers.size)
 
-    discs[at] = at
-    if strongest_pull(grid, depths, discs, labels, at) is some(pull) {
-      labels[at] = pull.basin
-      if pull.power > depths[at] { discs[at] = pull.disc }
-    } else {
-      center_depths.push(depths[at])
-      labels[at] = u32(center_depths.size)
+    (labels[at], discs[at]) = (u32(basin + 1), at)
+  }
+
+  // A pixel's basin depends only on the neighbors that the flood reaches before it. So this climbs
+  // from each pixel to those, and labels them on the way back. That gives the same basins as
+  // flooding the whole picture a level at a time, but works on one shell while it's in the cache.
+  for start, pixel in mask {
+    invariant stays_within(labels, mask, centers.size)
+    invariant every at in 0..start { mask[at] == 0 or labels[at] != 0 }
+
+    if pixel == 0 { continue }
+    waiting.clear()
+    while labels[start] == 0 {
+      invariant stays_within(labels, mask, centers.size)
+      invariant every at in 0..start { mask[at] == 0 or labels[at] != 0 }
+      invariant every at in waiting { at < mask.size and mask[at] != 0 }
+
+      top = waiting.last() else start
+      uphill = grid.find_neighbor(top, other => {
+        labels[other] == 0 and floods_before(depths, other, top) and mask[other] != 0
+      })
+
+      if uphill is some(next) {
+        waiting.push(next)
+      } else {
+        pull = strongest_pull(grid, depths, discs, labels, top)
+          else panic("only a center has nothing uphill")
+        labels[top] = pull.basin
+        discs[top] = if pull.power > depths[top] { pull.disc } else { u32(top) }
+        _ = waiting.pop()
+      }
     }
   }
 
-  center_depths
+  centers.map(at => depths[at])
 }
 
-// The pixels of shell, in the order that they're flooded.
-fn deepest_first(mask: [u8], depths: [u32]) -> List<u32> {
+spec fn stays_within(labels: [u32], mask: [u8], count: Int) -> Bool {
+  labels.size == mask.size
+    and every at, label in labels { label <= count and (label == 0 or mask[at] != 0) }
+}
+
+// The flood goes from deep to shallow, and along the rows where pixels are equally deep.
+fn floods_before(depths: [u32], a: Size, b: Size) -> Bool {
+  depths[a] > depths[b] or (depths[a] == depths[b] and a < b)
+}
+
+// The pixels that the flood reaches before any of their neighbors, deepest first.
+fn find_centers(grid: Grid, mask: [u8], depths: [u32]) -> List<u32> {
   claim every at in result { at < mask.size and mask[at] != 0 }
-  claim every at, pixel in mask {
-    pixel == 0 or any listed in result { listed == at }
-  }
 
-  var order = List<u32>()
+  var centers = List<u32>()
   for at, pixel in mask {
-    invariant every listed in order { listed < at and mask[listed] != 0 }
-    invariant every i in 0..at {
-      mask[i] == 0 or any listed in order { listed == i }
+    if pixel != 0 and grid.find_neighbor(at, other => floods_before(depths, other, at)) is none {
+      centers.push(u32(at))
     }
-
-    if pixel != 0 { order.push(u32(at)) }
   }
 
-  order.sort_by_int(at => -Int(depths[at]))
-  order
+  centers.sort_by_int(at => -Int(depths[at]))
+  centers
 }
 
 // Each pixel is the center of a disc that just fits in the mask, and the flood hands these on. A

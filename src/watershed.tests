@@ -45,3 +45,39 @@ test "a basin's center is its deepest pixel" (width: SmallSide, height: SmallSid
   expect deepest[0] == 0 and deepest[1..] == center_depths
   expect center_depths.reversed().is_sorted()
 }
+
+// Floods the whole picture a level at a time, and starts a basin wherever none has arrived.
+fn plain_flood(picture: Picture) -> List<u32> {
+  (grid, depths) = (picture.grid, picture.depths())
+  var labels = List.filled(grid.size(), u32(0))
+  var discs = List.filled_by(grid.size(), at => at)
+  var count: u32 = 0
+  for at in discs.filter(at => depths[at] > 0).sorted_by(at => -Int(depths[at])) {
+    here = grid.point(at)
+    var best = Int.min_value()
+    for step in neighbor_steps {
+      if not grid.has(here.plus(step)) { continue }
+      other = grid.index(here.plus(step))
+      power = Int(depths[discs[other]]) - here.squared_distance(grid.point(discs[other]))
+      if labels[other] == 0 or power <= best { continue }
+
+      (best, labels[at]) = (power, labels[other])
+      if power > depths[at] { discs[at] = discs[other] }
+    }
+
+    if labels[at] == 0 {
+      count += 1
+      labels[at] = count
+    }
+  }
+
+  labels
+}
+
+test "the basins are those of a flood by levels" (width: SmallSide, height: SmallSide, seed: u32) {
+  for picture in [Picture.noise(width, height, seed), Picture.heap(seed)] {
+    var labels = picture.stale_labels()
+    _ = flood(picture.grid, picture.pixels, picture.depths(), edit labels)
+    expect labels == plain_flood(picture)
+  }
+}
