@@ -66,7 +66,8 @@ pub fn judge(
 
   length_mm = measures.length * mm_per_pixel
   if length_mm < settings.min_length_mm { return :debris }
-  if length_mm > settings.max_length_mm or is_notched(measures, settings) { return :clump }
+  if length_mm > settings.max_length_mm { return :clump }
+  if is_notched(measures, settings) or measures.solidity < min_solidity { return :clump }
 
   :graded(Grade {
     length_mm,
@@ -75,6 +76,9 @@ pub fn judge(
     shape: shape_of(measures.length / measures.width, settings),
   })
 }
+
+// Anything hollower isn't one shell, however smooth it is outside. It may be an elastic band.
+const min_solidity = 0.75
 
 // The steps in a smooth shell's outline make notches that add up to less than this many pixels.
 const min_notch_depth = 2.0

@@ -1,6 +1,6 @@
 // The sizes are in pixels of half a millimeter.
-fn verdict_on(length: F64, width: F64, notch_depth: F64 = 0.0) -> Verdict {
-  judge(Measures { length, width, notch_depth }, false, 0.5, Settings {})
+fn verdict_on(length: F64, width: F64, notch_depth: F64 = 0.0, solidity: F64 = 1.0) -> Verdict {
+  judge(Measures { length, width, notch_depth, solidity }, false, 0.5, Settings {})
 }
 
 test "a whole oyster is graded in millimeters" {
@@ -30,6 +30,11 @@ test "deep notches make a clump, but the steps between pixels don't" {
   expect verdict_on(60.0, 50.0, 8.0) is :graded(_)
   expect verdict_on(60.0, 50.0, 8.1) is :clump
   expect verdict_on(9.0, 5.0, 1.9) is :graded(_)
+}
+
+test "a hollow region is a clump" {
+  expect verdict_on(60.0, 50.0, solidity: 0.75) is :graded(_)
+  expect verdict_on(60.0, 50.0, solidity: 0.74) is :clump
 }
 
 test "whatever touches the edge is cut" (measures: Measures) {

@@ -5,7 +5,7 @@
 
 import ./grid { Grid, Point }
 
-// All are in pixels.
+// The distances are in pixels.
 pub data Measures {
   // The greatest distance across the region.
   length: F64,
@@ -13,16 +13,19 @@ pub data Measures {
   width: F64,
   // The depths of its two deepest notches, added up. Overlapping shells leave one on each side.
   notch_depth: F64,
+  // The part of its convex hull that it fills.
+  solidity: F64,
 }
 
-// Measures the connected region whose top row begins with the pixel `first`.
-pub fn measure(grid: Grid, labels: [u32], first: Point) -> Measures {
+// Measures the connected region of `area` pixels whose top row begins with the pixel `first`.
+pub fn measure(grid: Grid, labels: [u32], first: Point, area: Size) -> Measures {
   outline = trace_outline(grid, labels, first)
   hull = convex_hull(outline)
   Measures {
     length: longest_span(hull) / 2.0,
     width: narrowest_span(hull) / 2.0,
     notch_depth: notch_depths(outline, hull).sorted_by(depth => -depth).first_items(2).sum() / 2.0,
+    solidity: F64(area) / pixels_within(hull),
   }
 }
 
@@ -96,6 +99,13 @@ fn narrowest_span(hull: [Point]) -> F64 {
   }
 
   narrowest
+}
+
+// An outline cuts across its corner pixels, and so loses half a pixel in all, which this adds back.
+fn pixels_within(hull: [Point]) -> F64 {
+  var eighths = 4
+  for side in 1..hull.size { eighths += cross(hull[0], hull[side - 1], hull[side]) }
+  F64(eighths) / 8.0
 }
 
 // How far the outline sinks below each side of the hull.

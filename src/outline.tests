@@ -3,7 +3,8 @@ import ./pictures { Oval, Picture, SmallSide }
 
 fn measures_of(picture: Picture) -> Measures {
   first = picture.pixels.find(1) else panic("the picture has a shell")
-  measure(picture.grid, picture.pixels.map(pixel => u32(pixel)), picture.grid.point(first))
+  labels = picture.pixels.map(pixel => u32(pixel))
+  measure(picture.grid, labels, picture.grid.point(first), labels.count(label => label == 1))
 }
 
 test "a single pixel has a length and a width" {
@@ -21,6 +22,7 @@ test "the two deepest notches count, and a hole isn't one" {
     #####.####
     """))
   expect measures.width == 6.0 and measures.notch_depth == 5.0
+  expect measures.solidity == 53.0 / 60.0
 }
 
 test "an oval measures true to a pixel at any angle" {
@@ -63,8 +65,9 @@ test "a length agrees with a search of every two points" (
     }
 
     first = labels.find(u32(label)) else panic("each label is used")
-    measures = measure(picture.grid, labels, picture.grid.point(first))
+    area = labels.count(other => other == label)
+    measures = measure(picture.grid, labels, picture.grid.point(first), area)
     expect (measures.length - F64(longest).sqrt() / 2.0).abs() < 1e-9
-    expect 0.0 < measures.width <= measures.length
+    expect 0.0 < measures.width <= measures.length and 0.0 < measures.solidity <= 1.0
   }
 }

@@ -26,7 +26,7 @@ pub data Report {
   graded: List<Oyster> = [],
   // Whatever touches the picture's edge.
   cut: List<Region> = [],
-  // Shells that couldn't be split.
+  // Shells that couldn't be split, and anything else that's too long or misshapen to be one oyster.
   clumps: List<Region> = [],
   // Specks that are too short to be oysters.
   debris: List<Region> = [],
@@ -66,7 +66,7 @@ pub fn survey(
     invariant report.label_count == done and report.lists_each_label_once()
     invariant report.total_area() == tallies[..done].sum(earlier => earlier.area)
 
-    measures = outline.measure(grid, labels, tally.first)
+    measures = outline.measure(grid, labels, tally.first, tally.area)
     report.add(tally, grading.judge(measures, tally.touches_edge, mm_per_pixel, settings))
   }
 
