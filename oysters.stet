@@ -83,6 +83,11 @@ export fn grade_tray(
     }
   }
 
+  // Nothing that's too short or too long to be one oyster is graded.
+  claim if succeeds {
+    every oyster in result.graded { not settings.rules_out(oyster.grade.length_mm) }
+  }
+
   grid = mask.grid()
   if labels.size != grid.size() { fail :wrong_labels_size }
   if not 0.0 < mm_per_pixel < F64.infinity() { fail :bad_scale }

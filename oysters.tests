@@ -100,6 +100,11 @@ test "every pixel of any mask is accounted for" (width: SmallSide, height: Small
     regions =
       report.graded.map(oyster => oyster.region) + report.cut + report.clumps + report.debris
     expect labels.map(label => u8(label != 0)) == picture.pixels
+    expect report.graded.map(oyster => oyster.region.label).is_sorted()
+    for list in [report.cut, report.clumps, report.debris] {
+      expect list.map(region => region.label).is_sorted()
+    }
+
     expect regions.size == report.label_count and regions.all(region => region.area > 0)
     expect regions.sum(region => region.area) == picture.pixels.count(pixel => pixel != 0)
   }

@@ -40,6 +40,10 @@ fn rises_from(floor: F64, limits: [F64]) -> Bool {
     and every at in 1..limits.size { limits[at - 1] < limits[at] }
 }
 
+pub spec fn Settings.rules_out(self, length_mm: F64) -> Bool {
+  length_mm < @min_length_mm or length_mm > @max_length_mm
+}
+
 pub type Shape = round | oval | long
 
 // What's known of one whole oyster.
@@ -99,6 +103,11 @@ fn size_grade(length_mm: F64, starts_mm: [F64]) -> Size {
   claim falls_in(length_mm, result, starts_mm)
 
   starts_mm.find_where(start => not start <= length_mm) else starts_mm.size
+}
+
+pub proof fn longer_is_never_graded_smaller(shorter: F64, longer: F64, starts_mm: [F64]) {
+  require shorter <= longer
+  claim size_grade(shorter, starts_mm) <= size_grade(longer, starts_mm)
 }
 
 fn shape_of(elongation: F64, settings: Settings) -> Shape {

@@ -57,6 +57,7 @@ pub fn survey(
   claim every region in result.cut { reaches_edge(region.label, labels, grid.width, grid.height) }
   claim every oyster in result.graded {
     not reaches_edge(oyster.region.label, labels, grid.width, grid.height)
+      and not settings.rules_out(oyster.grade.length_mm)
       and falls_in(oyster.grade.length_mm, oyster.grade.size, settings.grade_starts_mm)
   }
 
