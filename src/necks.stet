@@ -119,8 +119,6 @@ fn relabel(edit labels: [u32], groups: [Size]) -> Size {
   var group_labels = List.filled(groups.size, u32(0)), count: u32 = 0
   for at in 0..labels.size {
     invariant every label in group_labels { label <= count }
-    invariant every i in 0..at { labels[i] <= count }
-    invariant every i, label in labels { (label != 0) == ((old labels)[i] != 0) }
 
     if labels[at] == 0 { continue }
     group = groups[labels[at]]

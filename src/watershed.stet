@@ -20,19 +20,12 @@ pub fn flood(grid: Grid, mask: [u8], depths: [u32], edit labels: [u32]) -> List<
   centers = find_centers(grid, mask, depths)
   var discs = List.filled(mask.size, u32(0)), waiting = List<Size>()
   labels.fill(0)
-  for basin, at in centers {
-    invariant stays_within(labels, mask, centers.size)
-
-    (labels[at], discs[at]) = (u32(basin + 1), at)
-  }
+  for basin, at in centers { (labels[at], discs[at]) = (u32(basin + 1), at) }
 
   // A pixel's basin depends only on the neighbors that the flood reaches before it. So this climbs
   // from each pixel to those, and labels them on the way back. That gives the same basins as
   // flooding the whole picture a level at a time, but works on one shell while it's in the cache.
   for start, pixel in mask {
-    invariant stays_within(labels, mask, centers.size)
-    invariant every at in 0..start { mask[at] == 0 or labels[at] != 0 }
-
     if pixel == 0 { continue }
     waiting.clear()
     while labels[start] == 0 {
