@@ -15,6 +15,7 @@ pub spec fn covers(labels: [u32], mask: [u8], count: Int) -> Bool {
 // first, and none is deeper than an earlier one. All the depths are squared.
 pub fn flood(grid: Grid, mask: [u8], depths: [u32], edit labels: [u32]) -> List<u32> {
   require mask.size == grid.size(), depths.size == mask.size, labels.size == mask.size
+  require every at, pixel in mask { (pixel == 0) == (depths[at] == 0) }
   claim covers(labels, mask, result.size)
 
   centers = find_centers(grid, mask, depths)
@@ -35,7 +36,7 @@ pub fn flood(grid: Grid, mask: [u8], depths: [u32], edit labels: [u32]) -> List<
 
       top = waiting.last() else start
       uphill = grid.find_neighbor(top, other => {
-        labels[other] == 0 and floods_before(depths, other, top) and mask[other] != 0
+        labels[other] == 0 and floods_before(depths, other, top)
       })
 
       if uphill is some(next) {
