@@ -1,13 +1,14 @@
+import ./src/grading { Shape }
+import ./src/grid { Point }
 import ./src/pictures { Oval, Picture, SmallSide, disc }
 
 fn mask_of(picture: Picture) -> Mask {
   Mask { pixels: picture.pixels, width: picture.grid.width, height: picture.grid.height }
 }
 
-// A pixel is half a millimeter.
-fn graded(picture: Picture) -> (Report, List<u32>) {
+fn graded(picture: Picture, mm_per_pixel: F64 = 0.5) -> (Report, List<u32>) {
   var labels = picture.stale_labels()
-  report = grade_tray(mask_of(picture), 0.5, default_settings(), edit labels)
+  report = grade_tray(mask_of(picture), mm_per_pixel, default_settings(), edit labels)
   (report, labels)
 }
 
@@ -108,4 +109,73 @@ test "every pixel of any mask is accounted for" (width: SmallSide, height: Small
     expect regions.size == report.label_count and regions.all(region => region.area > 0)
     expect regions.sum(region => region.area) == picture.pixels.count(pixel => pixel != 0)
   }
+}
+
+// An oval by its center, and by how far it reaches along a row and along a column.
+fn oval(x: F64, y: F64, across: F64, down: F64) -> Oval {
+  Oval { x, y, length: 2.0 * across, width: 2.0 * down }
+}
+
+fn side_by_side() -> Picture {
+  Picture.of_ovals(100, 100, [oval(50.0, 30.0, 40.0, 20.0), oval(50.0, 69.0, 40.0, 20.0)])
+}
+
+// Clears the square whose top left pixel is at x, y.
+fn with_hole(take picture: Picture, x: Int, y: Int, side: Int = 1) -> Picture {
+  for row in y..y + side {
+    start = picture.grid.index(Point { x, y: row })
+    picture.pixels[start..start + side].fill(0)
+  }
+
+  picture
+}
+
+// Each oyster's label, area, length, size grade and shape.
+fn size_table(report: Report) -> List<(u32, Int, Text, Int, Shape)> {
+  report.graded.map(oyster => {
+    (region, grade) = (oyster.region, oyster.grade)
+    (region.label, Int(region.area), grade.length_mm.to_fixed(2), Int(grade.size), grade.shape)
+  })
+}
+
+test "a pinhole doesn't cut an oyster in two" {
+  (report, labels) = graded(with_hole(side_by_side(), 50, 73), 0.25)
+  expect size_table(report) == [(1, 2508, "20.25", 3, :long), (2, 2507, "20.25", 3, :long)]
+  expect report.label_count == 2 and labels[73 * 100 + 50] == 0
+}
+
+test "a pinhole of nine pixels doesn't cut an oyster in two" {
+  (report, _) = graded(with_hole(side_by_side(), 49, 71, side: 3), 0.25)
+  expect size_table(report) == [(1, 2508, "20.25", 3, :long), (2, 2499, "20.25", 3, :long)]
+  expect report.label_count == 2
+}
+
+test "a pinhole doesn't split an oyster that another's tip leans on" {
+  pair = Picture.of_ovals(100, 140, [oval(50.0, 30.0, 40.0, 20.0), oval(50.0, 88.0, 20.0, 40.0)])
+  (report, _) = graded(with_hole(pair, 49, 38), 0.25)
+  expect size_table(report) == [(1, 2520, "20.25", 3, :oval), (2, 2486, "19.58", 2, :oval)]
+  expect report.label_count == 2
+}
+
+test "a pinhole doesn't get half of a cut shell graded" {
+  pair = Picture.of_ovals(100, 100, [oval(58.0, 30.0, 40.0, 20.0), oval(59.0, 69.0, 40.0, 20.0)])
+  (report, _) = graded(with_hole(pair, 57, 66), 0.25)
+  expect size_table(report) == [(1, 2508, "20.25", 3, :long)]
+  expect report.cut.map(region => (region.label, region.area)) == [(2, 2507)]
+  expect report.label_count == 2
+}
+
+test "a pinhole neither makes a clump of two oysters nor moves the line between them" {
+  pair = Picture.of_ovals(100, 50, [disc(30.0, 25.0, 40.0), disc(68.0, 25.0, 40.0)])
+  (x, y) = each((61, 24), (72, 42))
+  (report, _) = graded(with_hole(pair, x, y), 0.25)
+  expect size_table(report) == [(1, 1256, "10.25", 1, :round), (2, 1242, "10.25", 1, :round)]
+  expect report.label_count == 2
+}
+
+test "a large hole is no pinhole, so a hollow square is a clump" {
+  grid = Grid { width: 30, height: 30 }
+  pixels = List.filled_by(grid.size(), at => u8(5 <= at % 30 <= 24 and 5 <= at / 30 <= 24))
+  (report, _) = graded(with_hole(Picture { grid, pixels }, 7, 7, side: 16), 0.25)
+  expect counts(report) == (0, 0, 1, 0) and report.clumps[0].area == 144
 }
