@@ -1,6 +1,7 @@
-import ./src/grading { Shape }
+import ./src/grading { Shape, Verdict }
 import ./src/grid { Point }
 import ./src/pictures { Oval, Picture, SmallSide, disc }
+import ./src/report { Region }
 
 fn mask_of(picture: Picture) -> Mask {
   Mask { pixels: picture.pixels, width: picture.grid.width, height: picture.grid.height }
@@ -178,4 +179,58 @@ test "a large hole is no pinhole, so a hollow square is a clump" {
   pixels = List.filled_by(grid.size(), at => u8(5 <= at % 30 <= 24 and 5 <= at / 30 <= 24))
   (report, _) = graded(with_hole(Picture { grid, pixels }, 7, 7, side: 16), 0.25)
   expect counts(report) == (0, 0, 1, 0) and report.clumps[0].area == 144
+}
+
+// All that's reported of each label, in order of label.
+fn rows(report: Report) -> List<(Region, Verdict)> {
+  var found = report.graded.map(oyster => (oyster.region, Verdict.graded(oyster.grade)))
+  for region in report.cut { found.push((region, :cut)) }
+  for region in report.clumps { found.push((region, :clump)) }
+  for region in report.debris { found.push((region, :debris)) }
+  found.sorted_by(((region, _)) => region.label)
+}
+
+// Works out a picture's whole answer from that of the same picture with no pinholes.
+fn expect_answer_as_if_filled(picture: Picture, mm_per_pixel: F64) {
+  (filled_report, filled_labels) = graded(picture.with_pinholes_filled(), mm_per_pixel)
+  filled_rows = rows(filled_report)
+
+  // A Map keeps the order in which the scan meets its keys.
+  var shell_pixels = Map<u32, List<Point>>()
+  for at, pixel in picture.pixels {
+    if pixel != 0 {
+      shell_pixels.get_or_insert(filled_labels[at], []).push(picture.grid.point(at))
+    }
+  }
+
+  var expected_labels = List.filled(picture.pixels.size, u32(0))
+  var expected_rows = List<(Region, Verdict)>()
+  for filled_label, points in shell_pixels {
+    region = Region {
+      label: u32(expected_rows.size + 1),
+      area: points.size,
+      center_x: F64(points.sum(point => point.x)) / F64(points.size),
+      center_y: F64(points.sum(point => point.y)) / F64(points.size),
+    }
+
+    expected_rows.push((region, filled_rows[filled_label - 1].1))
+    for point in points { expected_labels[picture.grid.index(point)] = region.label }
+  }
+
+  (report, labels) = graded(picture, mm_per_pixel)
+  expect report.label_count == expected_rows.size
+  expect rows(report) == expected_rows
+  expect labels == expected_labels
+}
+
+test "in a heap, no pinhole changes how shells are divided or graded" (seed: u32, glint_seed: u32) {
+  expect_answer_as_if_filled(Picture.heap(seed).with_glints(glint_seed), 1.0)
+}
+
+test "in noise, no pinhole changes how shells are divided or graded" (
+  width: SmallSide,
+  height: SmallSide,
+  seed: u32,
+) {
+  expect_answer_as_if_filled(Picture.noise(width, height, seed), 2.0)
 }

@@ -1,8 +1,9 @@
 // Masks for the tests to work on.
 
+import graph { UnionFind }
 import random
 import ./depth
-import ./grid { Grid, Point }
+import ./grid { Grid, Point, neighbor_steps }
 
 pub data Picture { grid: Grid, pixels: List<u8> }
 
@@ -69,4 +70,48 @@ pub fn Picture.heap(seed: u32) -> Picture {
   })
 
   Picture.of_ovals(48, 40, ovals)
+}
+
+// Clears crooked patches of 1 to 12 pixels anywhere, as glints would. Some are too large to be
+// pinholes, and some run into each other, the bare tray or the picture's edge.
+pub fn Picture.with_glints(take self, seed: u32) -> Picture {
+  var rng = random.new(seed)
+  for _ in 0..1 + rng.below(30) {
+    var patch: List<Point> = [@grid.point(rng.below(@grid.size()))]
+    size = 1 + rng.below(12)
+    while patch.size < size {
+      patch.push_unique(patch[rng.below(patch.size)].plus(neighbor_steps[rng.below(4)]))
+    }
+
+    for point in patch {
+      if @grid.has(point) { @pixels[@grid.index(point)] = 0 }
+    }
+  }
+
+  self
+}
+
+// The plain model of a pinhole: a whole patch of bare pixels, joined by their sides, that has at
+// most 9 pixels and none in the first or last row or column.
+pub fn Picture.with_pinholes_filled(self) -> Picture {
+  (width, size) = (@grid.width, @pixels.size)
+  var patches = UnionFind.new()
+  for at, pixel in @pixels {
+    if pixel != 0 { continue }
+    if at % width > 0 and @pixels[at - 1] == 0 { _ = patches.union(at, at - 1) }
+    if at >= width and @pixels[at - width] == 0 { _ = patches.union(at, at - width) }
+  }
+
+  patch_of = patches.labels(size)
+  var areas = List.filled(size, 0), is_inside = List.filled(size, true)
+  for at, patch in patch_of {
+    areas[patch] += 1
+    if not (width <= at < size - width and 0 < at % width < width - 1) { is_inside[patch] = false }
+  }
+
+  pixels = List.filled_by(size, at => {
+    u8(@pixels[at] != 0 or (areas[patch_of[at]] <= 9 and is_inside[patch_of[at]]))
+  })
+
+  Picture { grid: @grid, pixels }
 }
