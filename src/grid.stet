@@ -43,6 +43,9 @@ pub const neighbor_steps: [Point; 8] = [
   Point { x: 1, y: 1 },
 ]
 
+// The steps to the four of those that share a side with it.
+pub const side_steps: [Point] = neighbor_steps[..4]
+
 // Returns the first of a pixel's neighbors that passes a test.
 pub fn Grid.find_neighbor(self, index: Size, passes: fn(Size) -> Bool) -> Size? {
   here = @point(index)

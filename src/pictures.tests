@@ -3,7 +3,7 @@
 import graph { UnionFind }
 import random
 import ./depth
-import ./grid { Grid, Point, neighbor_steps }
+import ./grid { Grid, Point, side_steps }
 
 pub data Picture { grid: Grid, pixels: List<u8> }
 
@@ -80,7 +80,7 @@ pub fn Picture.with_glints(take self, seed: u32) -> Picture {
     var patch: List<Point> = [@grid.point(rng.below(@grid.size()))]
     size = 1 + rng.below(12)
     while patch.size < size {
-      patch.push_unique(patch[rng.below(patch.size)].plus(neighbor_steps[rng.below(4)]))
+      patch.push_unique(patch[rng.below(patch.size)].plus(side_steps[rng.below(4)]))
     }
 
     for point in patch {
