@@ -3,6 +3,7 @@
 import ./src/grading { BadSetting, Settings, falls_in }
 import ./src/grid { Grid, max_pixels }
 import ./src/necks
+import ./src/outline
 import ./src/report { Report, survey }
 import ./src/tally { area_of, reaches_edge }
 import ./src/watershed { covers }
@@ -94,7 +95,8 @@ export fn grade_tray(
   if settings.fault() is some(setting) { fail :bad_setting(setting) }
 
   label_count = necks.split(grid, mask.pixels, settings.max_neck_ratio, edit labels)
-  survey(grid, labels, label_count, mm_per_pixel, settings)
+  measures = outline.measure_all(grid, labels, label_count)
+  survey(grid, labels, measures, mm_per_pixel, settings)
 }
 
 fn Mask.grid(self) -> Grid fails Problem {

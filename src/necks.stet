@@ -3,6 +3,7 @@
 import graph { UnionFind }
 import ./depth
 import ./grid { Grid, Point, neighbor_steps }
+import ./numbering { renumber }
 import ./watershed { covers }
 
 // Rounding an outline to pixels can pinch it by about a pixel on each side.
@@ -22,7 +23,7 @@ pub fn split(grid: Grid, mask: [u8], max_neck_ratio: F64, edit labels: [u32]) ->
   depths = depth.squared_depths(grid, mask)
   center_depths = watershed.flood(grid, mask, depths, edit labels)
   groups = merge_doubtful(dividing_lines(grid, depths, labels), center_depths, max_neck_ratio)
-  relabel(edit labels, groups)
+  renumber(edit labels, groups).size
 }
 
 // A dividing line. `low` and `high` are the corners of the smallest box around it, in half pixels
@@ -110,25 +111,4 @@ fn lines_between(edit groups: UnionFind, lines: Lines) -> Lines {
   }
 
   joined
-}
-
-// Gives the basins of each group one label, and returns the number of groups.
-fn relabel(edit labels: [u32], groups: [Size]) -> Size {
-  claim every at, label in labels { (label != 0) == ((old labels)[at] != 0) and label <= result }
-
-  var group_labels = List.filled(groups.size, u32(0)), count: u32 = 0
-  for at in 0..labels.size {
-    invariant every label in group_labels { label <= count }
-
-    if labels[at] == 0 { continue }
-    group = groups[labels[at]]
-    if group_labels[group] == 0 {
-      count += 1
-      group_labels[group] = count
-    }
-
-    labels[at] = group_labels[group]
-  }
-
-  count
 }

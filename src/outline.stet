@@ -4,6 +4,7 @@
 // through their corners would make a shell a pixel longer when it lies on a slant.
 
 import ./grid { Grid, Point }
+import ./tally { tally_labels }
 
 // The distances are in pixels.
 pub data Measures {
@@ -15,6 +16,11 @@ pub data Measures {
   notch_depth: F64,
   // The part of its convex hull that it fills.
   solidity: F64,
+}
+
+// Measures the regions with labels 1 to `count`, each of which is connected.
+pub fn measure_all(grid: Grid, labels: [u32], count: Size) -> List<Measures> {
+  tally_labels(grid, labels, count).map(tally => measure(grid, labels, tally.first, tally.area))
 }
 
 // Measures the connected region of `area` pixels whose top row begins with the pixel `first`.

@@ -2,7 +2,7 @@
 
 import ./grading { Grade, Settings, Verdict, falls_in }
 import ./grid { Grid }
-import ./outline
+import ./outline { Measures }
 import ./tally { Tally, area_of, reaches_edge, tally_labels }
 
 // The pixels that have one label.
@@ -44,14 +44,15 @@ pub spec fn Report.lists_each_label_once(self) -> Bool {
   }
 }
 
+// `measures` has an item for each label, from label 1 on.
 pub fn survey(
   grid: Grid,
   labels: [u32],
-  label_count: Size,
+  measures: [Measures],
   mm_per_pixel: F64,
   settings: Settings,
 ) -> Report {
-  claim result.label_count == label_count and result.lists_each_label_once()
+  claim result.label_count == measures.size and result.lists_each_label_once()
   claim every region in result.regions() { region.area == area_of(region.label, labels) }
   claim result.total_area() == labels.count(label => label != 0)
   claim every region in result.cut { reaches_edge(region.label, labels, grid.width, grid.height) }
@@ -61,14 +62,13 @@ pub fn survey(
       and falls_in(oyster.grade.length_mm, oyster.grade.size, settings.grade_starts_mm)
   }
 
-  tallies = tally_labels(grid, labels, label_count)
+  tallies = tally_labels(grid, labels, measures.size)
   var report = Report {}
   for done, tally in tallies {
     invariant report.label_count == done and report.lists_each_label_once()
     invariant report.total_area() == tallies[..done].sum(earlier => earlier.area)
 
-    measures = outline.measure(grid, labels, tally.first, tally.area)
-    report.add(tally, grading.judge(measures, tally.touches_edge, mm_per_pixel, settings))
+    report.add(tally, grading.judge(measures[done], tally.touches_edge, mm_per_pixel, settings))
   }
 
   report

@@ -1,0 +1,25 @@
+// Numbers regions from 1, in the order that a scan of the rows meets them.
+
+// `groups` has each label's group. This gives the pixels of each group one new label, and returns
+// the group that became label 1, the one that became label 2, and so on.
+pub fn renumber(edit labels: [u32], groups: [Size]) -> List<Size> {
+  claim every at, label in labels {
+    (label != 0) == ((old labels)[at] != 0) and label <= result.size
+  }
+
+  var group_labels = List.filled(groups.size, u32(0)), met = List<Size>()
+  for at in 0..labels.size {
+    invariant every label in group_labels { label <= met.size }
+
+    if labels[at] == 0 { continue }
+    group = groups[labels[at]]
+    if group_labels[group] == 0 {
+      met.push(group)
+      group_labels[group] = u32(met.size)
+    }
+
+    labels[at] = group_labels[group]
+  }
+
+  met
+}
