@@ -4,6 +4,7 @@ import ./src/grading { BadSetting, Settings, falls_in }
 import ./src/grid { Grid, max_pixels }
 import ./src/necks
 import ./src/outline
+import ./src/pinholes
 import ./src/report { Report, survey }
 import ./src/tally { area_of, reaches_edge }
 import ./src/watershed { covers }
@@ -36,7 +37,8 @@ export fn default_settings() -> Settings {
 }
 
 // Fills `labels`, which is laid out as the mask is, with 0 for bare tray and a label from 1 up for
-// each pixel of shell. Returns what each label is.
+// each pixel of shell. Returns what each label is. Shells are divided and graded as if each
+// pinhole, which is a hole of up to 9 pixels, were filled.
 export fn grade_tray(
   mask: Mask,
   mm_per_pixel: F64,
@@ -94,9 +96,11 @@ export fn grade_tray(
   if not 0.0 < mm_per_pixel < F64.infinity() { fail :bad_scale }
   if settings.fault() is some(setting) { fail :bad_setting(setting) }
 
-  label_count = necks.split(grid, mask.pixels, settings.max_neck_ratio, edit labels)
-  measures = outline.measure_all(grid, labels, label_count)
-  survey(grid, labels, measures, mm_per_pixel, settings)
+  // Shells are divided and measured with their pinholes filled, but only their own pixels count.
+  count = necks.split(grid, pinholes.fill(grid, mask.pixels), settings.max_neck_ratio, edit labels)
+  measures = outline.measure_all(grid, labels, count)
+  old_labels = pinholes.reopen(mask.pixels, count, edit labels)
+  survey(grid, labels, old_labels.map(label => measures[label - 1]), mm_per_pixel, settings)
 }
 
 fn Mask.grid(self) -> Grid fails Problem {

@@ -2,6 +2,8 @@
 // by their sides, that's small and doesn't reach the picture's edge.
 
 import ./grid { Grid, Point, side_steps }
+import ./numbering { renumber }
+import ./watershed { covers }
 
 // A larger hole can't be told from a gap between shells.
 const max_pinhole_area = 9
@@ -41,4 +43,18 @@ fn gather_pinhole(grid: Grid, mask: [u8], start: Point, edit patch: List<Point>)
   }
 
   true
+}
+
+// Turns the filled mask's `count` labels into labels of the mask itself. A region can lose its
+// first pixel or all of them, so they're numbered afresh. Returns what each new label used to be.
+pub fn reopen(mask: [u8], count: Size, edit labels: [u32]) -> List<Size> {
+  require labels.size == mask.size
+  proved require every at, pixel in mask { pixel == 0 or labels[at] != 0 }
+  claim covers(labels, mask, result.size)
+
+  for at, pixel in mask {
+    if pixel == 0 { labels[at] = 0 }
+  }
+
+  renumber(edit labels, List.filled_by(count + 1, label => label))
 }

@@ -1,4 +1,4 @@
-import ./pictures { Picture, SmallSide }
+import ./pictures { Picture, SmallSide, parse_labels }
 
 // An o is a bare pixel that has to be filled, and a dot is one that has to stay bare.
 fn expect_fills(drawing: Str) {
@@ -44,4 +44,23 @@ test "the pinholes are those of the plain model" (width: SmallSide, height: Smal
   for picture in [Picture.noise(width, height, seed), Picture.heap(seed).with_glints(seed)] {
     expect fill(picture.grid, picture.pixels) == picture.with_pinholes_filled().pixels
   }
+}
+
+test "a region that began in a pinhole moves down the order, and one that lay in it is dropped" {
+  picture = Picture.parse("""
+    #####
+    #..##
+    #####
+    """)
+  var labels = parse_labels("""
+    11111
+    12344
+    52244
+    """)
+  expect reopen(picture.pixels, 5, edit labels) == [1, 4, 5, 2]
+  expect labels == parse_labels("""
+    11111
+    1..22
+    34422
+    """)
 }
