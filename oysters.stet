@@ -3,6 +3,7 @@
 import ./src/grading { BadSetting, Settings, falls_in }
 import ./src/grid { Grid, max_pixels }
 import ./src/necks
+import ./src/numbering { is_in_row_order }
 import ./src/outline
 import ./src/pinholes
 import ./src/report { Report, survey }
@@ -67,6 +68,9 @@ export fn grade_tray(
   claim if succeeds {
     result.total_area() == mask.pixels.count(pixel => pixel != 0)
   }
+
+  // Labels run from 1 in the order of the rows, and none is without a pixel.
+  claim if succeeds { is_in_row_order(labels, result.label_count) }
 
   // No shell on the picture's edge is graded, and no other is called cut.
   claim if succeeds {

@@ -1,5 +1,15 @@
 // Numbers regions from 1, in the order that a scan of the rows meets them.
 
+// Whether each label from 1 to `count` has a pixel, and none is met before the one below it.
+pub spec fn is_in_row_order(labels: [u32], count: Int) -> Bool {
+  (every label in 1..=count {
+    any other in labels { other == label }
+  })
+    and every at, label in labels {
+      label <= 1 or any earlier in labels[..at] { earlier == label - 1 }
+    }
+}
+
 // `groups` has each label's group. This gives the pixels of each group one new label, and returns
 // the group that became label 1, the one that became label 2, and so on.
 pub fn renumber(edit labels: [u32], groups: [Size]) -> List<Size> {
@@ -7,9 +17,12 @@ pub fn renumber(edit labels: [u32], groups: [Size]) -> List<Size> {
     (label != 0) == ((old labels)[at] != 0) and label <= result.size
   }
 
+  claim is_in_row_order(labels, result.size)
+
   var group_labels = List.filled(groups.size, u32(0)), met = List<Size>()
   for at in 0..labels.size {
     invariant every label in group_labels { label <= met.size }
+    invariant is_in_row_order(labels[..at], met.size)
 
     if labels[at] == 0 { continue }
     group = groups[labels[at]]

@@ -2,7 +2,7 @@
 // by their sides, that's small and doesn't reach the picture's edge.
 
 import ./grid { Grid, Point, side_steps }
-import ./numbering { renumber }
+import ./numbering { is_in_row_order, renumber }
 import ./watershed { covers }
 
 // A larger hole can't be told from a gap between shells.
@@ -50,7 +50,7 @@ fn gather_pinhole(grid: Grid, mask: [u8], start: Point, edit patch: List<Point>)
 pub fn reopen(mask: [u8], count: Size, edit labels: [u32]) -> List<Size> {
   require labels.size == mask.size
   proved require every at, pixel in mask { pixel == 0 or labels[at] != 0 }
-  claim covers(labels, mask, result.size)
+  claim covers(labels, mask, result.size) and is_in_row_order(labels, result.size)
 
   for at, pixel in mask {
     if pixel == 0 { labels[at] = 0 }
