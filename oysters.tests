@@ -234,3 +234,19 @@ test "in noise, no pinhole changes how shells are divided or graded" (
 ) {
   expect_answer_as_if_filled(Picture.noise(width, height, seed), 2.0)
 }
+
+// Drawn pictures hardly ever have a region that begins inside the mask, as the second does here.
+test "oysters keep their own grades when a pinhole changes the order of their labels" {
+  heap = Picture.of_ovals(70, 70, [
+    oval(51.0, 18.0, 13.0, 13.0),
+    oval(42.0, 20.0, 9.0, 13.0),
+    oval(38.0, 39.0, 13.0, 13.0),
+    oval(48.0, 37.0, 5.0, 8.0),
+    oval(31.0, 39.0, 12.0, 4.0),
+    oval(18.0, 36.0, 10.0, 10.0),
+  ])
+  pierced = with_hole(heap, 35, 25)
+  middle = heap.grid.index(Point { x: 38, y: 39 })
+  expect graded(heap).1[middle] == 2 and graded(pierced).1[middle] == 3
+  expect_answer_as_if_filled(pierced, 0.5)
+}
