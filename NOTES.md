@@ -1,9 +1,7 @@
 # Notes
 
 ## Open questions for the owner
-- **What are the farm's grades?** SPEC.md names none, so the caller passes the limits for length and shape. The defaults are guesses for young shells, and no trade standard.
-- **What is a convincing neck, and what gives a clump away?** These are settings too. There were no photographs to try them on, so check them against a few trays that were counted by hand. Rule 4 can only hold for a clump that its silhouette gives away.
-- **Should grit be counted?** Every foreground pixel needs a label, but a speck is no oyster. So specks get a list of their own, `debris`, and no grade.
+None.
 
 ## Rules that must always hold
 1. Every pixel of shell has exactly one label, and no pixel of bare tray has one.
@@ -13,13 +11,16 @@
 5. A dividing line stays only at a convincing neck, so one oyster isn't counted as two.
 6. An oyster's size grade is the one that its length falls in.
 7. A call that's refused leaves my label image as it was.
+8. A pinhole never changes how shells are divided or graded.
+
+Rules 3 to 5 hold only as far as the silhouette shows the shells. It may not give a clump away, and a hole that's larger than a pinhole passes for a gap between shells.
 
 ## Other rules
-- Pixels that meet at a corner are touching.
+- Pixels of shell that meet at a corner are touching.
 - Labels run from 1 with no gaps, in the order that a scan of the rows meets them.
 - A shell with a pixel in the first or last row or column is cut, even if it only just reaches it.
 - Whatever the settings, a neck has to be 2 pixels narrower than its thinner side, and notches that add up to less than 2 pixels don't count.
 - Shells that touch in several places have one neck, which is measured across all of those.
-- A hole in a silhouette stays bare tray. A region that fills less than three quarters of its convex hull is a clump.
+- A region that fills less than three quarters of its convex hull, with its pinholes filled, is a clump.
 - A length or an elongation that's exactly on a grade's limit gets the larger grade.
 - A picture has at least one pixel and fewer than 2^32, since labels have 32 bits.
