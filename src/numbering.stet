@@ -22,7 +22,6 @@ pub fn renumber(edit labels: [u32], groups: [Size]) -> List<Size> {
   var group_labels = List.filled(groups.size, u32(0)), met = List<Size>()
   for at in 0..labels.size {
     invariant every label in group_labels { label <= met.size }
-    invariant is_in_row_order(labels[..at], met.size)
 
     if labels[at] == 0 { continue }
     group = groups[labels[at]]

@@ -44,6 +44,7 @@ pub fn tally_labels(grid: Grid, labels: [u32], count: Size) -> List<Tally> {
 
   var tallies = List.filled(count, Tally {})
   for at, label in labels {
+    // The claims hold for the pixels that have been counted so far.
     invariant every i, tally in tallies { tally.area == area_of(i + 1, labels[..at]) }
     invariant every i, tally in tallies {
       tally.touches_edge == reaches_edge(i + 1, labels[..at], grid.width, grid.height)
