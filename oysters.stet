@@ -32,7 +32,7 @@ pub type Problem =
 
 // Limits that suit young shells. There's nothing in them to free.
 export fn default_settings() -> Settings {
-  claim result.fault() is none
+  claim result.are_sound()
 
   Settings {}
 }
@@ -55,8 +55,18 @@ export fn grade_tray(
       and labels.size < 1 << 32
       and mm_per_pixel.is_finite()
       and mm_per_pixel > 0.0
-      and settings.fault() is none)
+      and settings.are_sound())
   claim if fails { labels == old labels }
+
+  // A refusal names an argument that really is bad.
+  claim if fails :bad_dimensions {
+    mask.width < 1 or mask.height < 1 or mask.width * mask.height >= 1 << 32
+  }
+
+  claim if fails :wrong_mask_size { mask.pixels.size != mask.width * mask.height }
+  claim if fails :wrong_labels_size { labels.size != mask.width * mask.height }
+  claim if fails :bad_scale { not (mm_per_pixel.is_finite() and mm_per_pixel > 0.0) }
+  claim if fails :bad_setting(setting) { not settings.is_sound(setting) }
 
   // Every pixel of shell has a label, which is reported once, with its true area.
   claim if succeeds { covers(labels, mask.pixels, result.label_count) }

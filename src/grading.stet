@@ -26,7 +26,35 @@ const default_grade_starts_mm = [10.0, 15.0, 20.0, 30.0, 45.0]
 // The setting that's out of range, out of order, or not a finite number.
 pub type BadSetting = neck_ratio | notch_ratio | length_range | grade_starts | elongations
 
+// What the comments on Settings ask of each one.
+pub spec fn Settings.is_sound(self, setting: BadSetting) -> Bool {
+  match setting {
+    :neck_ratio => @max_neck_ratio > 0.0 and @max_neck_ratio < 1.0
+    :notch_ratio => @max_notch_ratio.is_finite() and @max_notch_ratio > 0.0
+    :length_range => {
+      @max_length_mm.is_finite() and @min_length_mm >= 0.0 and @max_length_mm >= @min_length_mm
+    }
+    :grade_starts => every at, start in @grade_starts_mm {
+      start.is_finite()
+        and start > 0.0
+        and every earlier in @grade_starts_mm[..at] { earlier < start }
+    }
+    :elongations => {
+      @long_elongation.is_finite()
+        and @oval_elongation >= 1.0
+        and @long_elongation >= @oval_elongation
+    }
+  }
+}
+
+pub spec fn Settings.are_sound(self) -> Bool {
+  every setting in BadSetting.all { @is_sound(setting) }
+}
+
 pub fn Settings.fault(self) -> BadSetting? {
+  claim (result is none) == @are_sound()
+  claim if result is some(setting) { not @is_sound(setting) }
+
   if not 0.0 < @max_neck_ratio < 1.0 { return :neck_ratio }
   if not rises_from(0.0, [@max_notch_ratio]) { return :notch_ratio }
   if not 0.0 <= @min_length_mm <= @max_length_mm < F64.infinity() { return :length_range }
