@@ -23,4 +23,5 @@ Rules 3 to 5 hold only as far as the silhouette shows the shells. It may not giv
 - Shells that touch in several places have one neck, which is measured across all of those.
 - A region that fills less than three quarters of its convex hull, with its pinholes filled, is a clump.
 - A length or an elongation that's exactly on a grade's limit gets the larger grade.
+- The shape is chosen in pixels, so the scale never changes it. On a limit, the reported length over the reported width can round to the other side of it.
 - A picture has at least one pixel and fewer than 2^32, since labels have 32 bits.

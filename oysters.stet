@@ -100,6 +100,11 @@ export fn grade_tray(
     }
   }
 
+  // Its shape is that of its length over its width.
+  claim if succeeds {
+    every oyster in result.graded { oyster.grade.shape_matches(mm_per_pixel, settings) }
+  }
+
   // Nothing that's too short or too long to be one oyster is graded.
   claim if succeeds {
     every oyster in result.graded { not settings.rules_out(oyster.grade.length_mm) }

@@ -85,7 +85,55 @@ pub data Grade {
   shape: Shape,
 }
 
+// Whether the shape is that of the reported length over the reported width. It's chosen in pixels,
+// so that the scale's rounding can't move a shell that's exactly on a limit, and so the two
+// elongations can differ in their last digits. Absurd sizes are left out, since they round worse.
+pub spec fn Grade.shape_matches(self, mm_per_pixel: F64, settings: Settings) -> Bool {
+  elongation = @length_mm / @width_mm
+  if 1e-9 <= mm_per_pixel <= 1e9 and 1e-9 <= @length_mm <= 1e9 and 1e-9 <= @width_mm <= 1e9 {
+    @shape.allows(elongation * (1.0 - 1e-12), elongation * (1.0 + 1e-12), settings)
+  }
+}
+
+// Whether `high` has reached the start of this shape, and `low` hasn't reached that of the next.
+spec fn Shape.allows(self, low: F64, high: F64, settings: Settings) -> Bool {
+  match self {
+    :round => not low >= settings.oval_elongation
+    :oval => high >= settings.oval_elongation and not low >= settings.long_elongation
+    :long => high >= settings.long_elongation
+  }
+}
+
 pub type Verdict = graded(Grade) | cut | clump | debris
+
+// The rules for each verdict. Their numbers are those of NOTES.md, and aren't shared with the code.
+pub spec fn Verdict.suits(
+  self,
+  measures: Measures,
+  touches_edge: Bool,
+  mm_per_pixel: F64,
+  settings: Settings,
+) -> Bool {
+  length_mm = measures.length * mm_per_pixel
+  elongation = measures.length / measures.width
+  is_short = length_mm < settings.min_length_mm
+  is_clump = length_mm > settings.max_length_mm
+    or measures.solidity < 0.75
+    or (measures.notch_depth >= 2.0
+      and measures.notch_depth > settings.max_notch_ratio * measures.width)
+  match self {
+    :cut => touches_edge
+    :debris => not touches_edge and is_short
+    :clump => not touches_edge and not is_short and is_clump
+    :graded(grade) => {
+      not (touches_edge or is_short or is_clump)
+        and identical(grade.length_mm, length_mm)
+        and identical(grade.width_mm, measures.width * mm_per_pixel)
+        and falls_in(length_mm, grade.size, settings.grade_starts_mm)
+        and grade.shape.allows(elongation, elongation, settings)
+    }
+  }
+}
 
 pub fn judge(
   measures: Measures,
@@ -93,6 +141,9 @@ pub fn judge(
   mm_per_pixel: F64,
   settings: Settings,
 ) -> Verdict {
+  claim result.suits(measures, touches_edge, mm_per_pixel, settings)
+  claim if result is :graded(grade) { grade.shape_matches(mm_per_pixel, settings) }
+
   // Nothing is known about the part that's outside the picture, however small the rest is.
   if touches_edge { return :cut }
 

@@ -19,6 +19,13 @@ test "an elongation on a limit gets the longer shape" {
     == [:round, :round, :oval, :oval, :long]
 }
 
+// At 0.09 mm a pixel, the reported length over the reported width rounds to just under 1.3.
+test "a shell that's exactly on a limit gets the longer shape at any scale" {
+  measures = Measures { length: 65.0, width: 50.0, notch_depth: 0.0, solidity: 1.0 }
+  verdict = judge(measures, false, F64(each(7..100)) / 100.0, Settings {})
+  expect verdict is :graded(grade) and grade.shape == :oval
+}
+
 test "what's too short is debris, and what's too long is a clump" {
   expect verdict_on(7.9, 6.0) is :debris
   expect verdict_on(8.0, 6.0) is :graded(_)

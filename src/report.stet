@@ -44,6 +44,29 @@ pub spec fn Report.lists_each_label_once(self) -> Bool {
   }
 }
 
+// Whether a label's place in the report, and any grades, are right for a region like this one.
+pub spec fn Report.judges_rightly(
+  self,
+  label: Int,
+  measures: Measures,
+  touches_edge: Bool,
+  mm_per_pixel: F64,
+  settings: Settings,
+) -> Bool {
+  every (region, verdict) in @rows() {
+    if region.label == label {
+      verdict.suits(measures, touches_edge, mm_per_pixel, settings)
+    }
+  }
+}
+
+spec fn Report.rows(self) -> [(Region, Verdict)] {
+  @graded.map(oyster => (oyster.region, Verdict.graded(oyster.grade)))
+    + @cut.map(region => (region, Verdict.cut))
+    + @clumps.map(region => (region, Verdict.clump))
+    + @debris.map(region => (region, Verdict.debris))
+}
+
 // `measures` has an item for each label, from label 1 on.
 pub fn survey(
   grid: Grid,
@@ -60,6 +83,17 @@ pub fn survey(
     not reaches_edge(oyster.region.label, labels, grid.width, grid.height)
       and not settings.rules_out(oyster.grade.length_mm)
       and falls_in(oyster.grade.length_mm, oyster.grade.size, settings.grade_starts_mm)
+      and oyster.grade.shape_matches(mm_per_pixel, settings)
+  }
+
+  claim every i, own in measures {
+    result.judges_rightly(
+      i + 1,
+      own,
+      reaches_edge(i + 1, labels, grid.width, grid.height),
+      mm_per_pixel,
+      settings,
+    )
   }
 
   tallies = tally_labels(grid, labels, measures.size)
