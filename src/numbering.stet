@@ -19,9 +19,22 @@ pub fn renumber(edit labels: [u32], groups: [Size]) -> List<Size> {
 
   claim is_in_row_order(labels, result.size)
 
+  // Each new label stands for the group that its pixels were in, and no two for the same one.
+  claim every at, label in labels { label == 0 or result[label - 1] == groups[(old labels)[at]] }
+  claim result.all_distinct(group => group)
+
   var group_labels = List.filled(groups.size, u32(0)), met = List<Size>()
   for at in 0..labels.size {
     invariant every label in group_labels { label <= met.size }
+    invariant every group, label in group_labels { label == 0 or met[label - 1] == group }
+    invariant every i, group in met { group < groups.size and group_labels[group] == i + 1 }
+    invariant every i in at..labels.size { labels[i] == (old labels)[i] }
+    invariant every i in 0..at {
+      labels[i] == 0
+        or ((old labels)[i] < groups.size
+          and labels[i] <= met.size
+          and met[labels[i] - 1] == groups[(old labels)[i]])
+    }
 
     if labels[at] == 0 { continue }
     group = groups[labels[at]]

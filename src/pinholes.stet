@@ -51,8 +51,14 @@ pub fn reopen(mask: [u8], count: Size, edit labels: [u32]) -> List<Size> {
   require labels.size == mask.size
   proved require every at, pixel in mask { pixel == 0 or labels[at] != 0 }
   claim covers(labels, mask, result.size) and is_in_row_order(labels, result.size)
+  claim every at, label in labels { label == 0 or result[label - 1] == (old labels)[at] }
+  claim result.all_distinct(label => label)
 
   for at, pixel in mask {
+    invariant every i, label in labels {
+      label == if i < at and mask[i] == 0 { 0 } else { (old labels)[i] }
+    }
+
     if pixel == 0 { labels[at] = 0 }
   }
 
