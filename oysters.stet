@@ -3,7 +3,7 @@
 import ./src/grading { BadSetting, Settings, falls_in }
 import ./src/grid { Grid, max_pixels }
 import ./src/necks
-import ./src/numbering { is_in_row_order }
+import ./src/numbering { divides_like, is_in_row_order }
 import ./src/outline
 import ./src/pinholes
 import ./src/report { Report, survey }
@@ -108,6 +108,24 @@ export fn grade_tray(
   // Nothing that's too short or too long to be one oyster is graded.
   claim if succeeds {
     every oyster in result.graded { not settings.rules_out(oyster.grade.length_mm) }
+  }
+
+  // Shells are divided as they are with their pinholes filled. Each label's verdict and grades are
+  // those of its own filled region, so what's notched or hollow is a clump, and debris is short.
+  claim if succeeds {
+    picture = Grid { width: mask.width, height: mask.height }
+    filled = pinholes.fill(picture, mask.pixels)
+    whole = necks.labels_after_split(picture, filled, settings.max_neck_ratio, old labels)
+    divides_like(labels, whole) and every at, label in labels {
+      label == 0
+        or result.judges_rightly(
+          label,
+          outline.measures_of_label(whole[at], picture, whole),
+          reaches_edge(label, labels, mask.width, mask.height),
+          mm_per_pixel,
+          settings,
+        )
+    }
   }
 
   grid = mask.grid()

@@ -26,6 +26,13 @@ pub fn split(grid: Grid, mask: [u8], max_neck_ratio: F64, edit labels: [u32]) ->
   renumber(edit labels, groups).size
 }
 
+// The labels that `split` leaves in a label image. Claims use this, since they can't edit one.
+pub fn labels_after_split(grid: Grid, mask: [u8], max_neck_ratio: F64, image: [u32]) -> List<u32> {
+  var labels = copy image
+  _ = split(grid, mask, max_neck_ratio, edit labels)
+  labels
+}
+
 // A dividing line. `low` and `high` are the corners of the smallest box around it, in half pixels
 // since it runs between pixels, and `squared_depth` is that of its deepest point.
 type Line { low: Point, high: Point, squared_depth: u32 }

@@ -10,6 +10,15 @@ pub spec fn is_in_row_order(labels: [u32], count: Int) -> Bool {
     }
 }
 
+// Whether two labeled pixels share a label just when they do in the other image.
+pub spec fn divides_like(labels: [u32], other: [u32]) -> Bool {
+  labels.size == other.size and every a in 0..labels.size {
+    every b in 0..labels.size {
+      if labels[a] != 0 and labels[b] != 0 { (labels[a] == labels[b]) == (other[a] == other[b]) }
+    }
+  }
+}
+
 // `groups` has each label's group. This gives the pixels of each group one new label, and returns
 // the group that became label 1, the one that became label 2, and so on.
 pub fn renumber(edit labels: [u32], groups: [Size]) -> List<Size> {

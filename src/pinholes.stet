@@ -2,7 +2,7 @@
 // by their sides, that's small and doesn't reach the picture's edge.
 
 import ./grid { Grid, Point, side_steps }
-import ./numbering { is_in_row_order, renumber }
+import ./numbering { divides_like, is_in_row_order, renumber }
 import ./watershed { covers }
 
 // A larger hole can't be told from a gap between shells.
@@ -52,7 +52,7 @@ pub fn reopen(mask: [u8], count: Size, edit labels: [u32]) -> List<Size> {
   proved require every at, pixel in mask { pixel == 0 or labels[at] != 0 }
   claim covers(labels, mask, result.size) and is_in_row_order(labels, result.size)
   claim every at, label in labels { label == 0 or result[label - 1] == (old labels)[at] }
-  claim result.all_distinct(label => label)
+  claim divides_like(labels, old labels)
 
   for at, pixel in mask {
     invariant every i, label in labels {

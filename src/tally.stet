@@ -21,6 +21,11 @@ fn Tally.with_pixel(self, pixel: Point, is_on_edge: Bool) -> Tally {
 
 pub spec fn area_of(label: Int, labels: [u32]) -> Int { labels.count(other => other == label) }
 
+// The index of the label's first pixel, or 0 if it has none.
+pub spec fn start_of(label: Int, labels: [u32]) -> Int {
+  labels.find_where(other => other == label) else 0
+}
+
 // Whether the label is in the first or last row or column of a label image.
 pub spec fn reaches_edge(label: Int, labels: [u32], width: Int, height: Int) -> Bool {
   width > 0 and any at in 0..labels.size {
@@ -40,6 +45,7 @@ pub fn tally_labels(grid: Grid, labels: [u32], count: Size) -> List<Tally> {
     tally.touches_edge == reaches_edge(i + 1, labels, grid.width, grid.height)
   }
 
+  claim every i, tally in result { tally.first == grid.point(start_of(i + 1, labels)) }
   claim result.sum(tally => tally.area) == labels.count(label => label != 0)
 
   var tallies = List.filled(count, Tally {})
@@ -50,6 +56,7 @@ pub fn tally_labels(grid: Grid, labels: [u32], count: Size) -> List<Tally> {
       tally.touches_edge == reaches_edge(i + 1, labels[..at], grid.width, grid.height)
     }
 
+    invariant every i, tally in tallies { tally.first == grid.point(start_of(i + 1, labels[..at])) }
     invariant tallies.sum(tally => tally.area) == labels[..at].count(other => other != 0)
 
     if label == 0 { continue }
