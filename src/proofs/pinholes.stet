@@ -1,0 +1,85 @@
+// Why `fill` finds every pinhole, and nothing else.
+
+part of pinholes
+
+// Whether no small hole could have `start` without having the whole patch.
+spec fn is_in_each_hole(patch: [Point], start: Point, grid: Grid, mask: [u8]) -> Bool {
+  every hole: List<Point> {
+    if is_small_hole(hole, grid, mask) and hole.has(start) {
+      every pixel in patch { hole.has(pixel) }
+    }
+  }
+}
+
+// So a patch that has grown too large, or reached the edge, didn't start in a pinhole.
+proof fn fits_a_pinhole(patch: [Point], start: Point, grid: Grid, mask: [u8]) {
+  require patch.all_distinct(pixel => pixel), is_in_each_hole(patch, start, grid, mask)
+  claim if is_in_pinhole(start, grid, mask) {
+    patch.size <= 9 and every pixel in patch { not grid.is_on_edge(pixel) }
+  }
+
+  prove every hole: List<Point> {
+    if is_small_hole(hole, grid, mask) and hole.has(start) { patch.size <= 9 }
+  } by {
+    pigeonhole(patch, pixel => pixel, hole)
+  }
+}
+
+// Whether only pinholes have been filled, and the filling never stops short of the next pixel to
+// the right or below. The scan relies on that when it skips a pixel.
+spec fn has_whole_pinholes(filled: [u8], grid: Grid, mask: [u8]) -> Bool {
+  filled.size == mask.size and every at, pixel in mask {
+    filled[at] == Int(pixel != 0)
+      or (filled[at] == 1
+        and is_in_pinhole(grid.point(at), grid, mask)
+        and filled.get(at + 1) == 1
+        and filled.get(at + grid.width) == 1)
+  }
+}
+
+// Whether the patch's pixels have been set to 1, and no others have changed.
+spec fn is_painted(after: [u8], before: [u8], patch: [Point], grid: Grid) -> Bool {
+  after.size == before.size
+    and (every pixel in patch { after.get(pixel.y * grid.width + pixel.x) == 1 })
+    and every at, value in after {
+      value == before[at]
+        or (value == 1 and any pixel in patch { pixel.y * grid.width + pixel.x == at })
+    }
+}
+
+proof fn adds_a_whole_pinhole(
+  after: [u8],
+  before: [u8],
+  hole: List<Point>,
+  grid: Grid,
+  mask: [u8],
+) {
+  require mask.size == grid.size(), has_whole_pinholes(before, grid, mask)
+  require is_small_hole(hole, grid, mask), is_painted(after, before, hole, grid)
+  claim has_whole_pinholes(after, grid, mask)
+
+  prove every pixel in hole {
+    at = pixel.y * grid.width + pixel.x
+    0 <= at
+      and at + grid.width < mask.size
+      and grid.point(at) == pixel
+      and is_in_pinhole(pixel, grid, mask)
+      and after[at + 1] == 1
+      and after[at + grid.width] == 1
+  }
+}
+
+// A bare pixel that's above a pinhole's, or on its left, is in the pinhole too.
+proof fn pinhole_goes_on(at: Size, grid: Grid, mask: [u8]) {
+  require mask.size == grid.size(), grid.width <= at < mask.size
+  claim if is_in_pinhole(grid.point(at), grid, mask) {
+    mask[at] == 0
+      and (mask[at - 1] != 0 or is_in_pinhole(grid.point(at - 1), grid, mask))
+      and (mask[at - grid.width] != 0 or is_in_pinhole(grid.point(at - grid.width), grid, mask))
+  }
+
+  spec here = grid.point(at)
+  prove here.y * grid.width + here.x == at
+  prove if here.x > 0 { grid.point(at - 1) == Point { x: here.x - 1, y: here.y } }
+  prove grid.point(at - grid.width) == Point { x: here.x, y: here.y - 1 }
+}
