@@ -117,14 +117,12 @@ export fn grade_tray(
     filled = pinholes.fill(picture, mask.pixels)
     whole = necks.labels_after_split(picture, filled, settings.max_neck_ratio, old labels)
     divides_like(labels, whole) and every at, label in labels {
-      label == 0
-        or result.judges_rightly(
-          label,
-          outline.measures_of_label(whole[at], picture, whole),
-          reaches_edge(label, labels, mask.width, mask.height),
-          mm_per_pixel,
-          settings,
-        )
+      if label != 0 {
+        measures = outline.measures_of_label(whole[at], picture, whole)
+        touches_edge = reaches_edge(label, labels, mask.width, mask.height)
+        result.verdict_on(label) is some(verdict)
+          and verdict.suits(measures, touches_edge, mm_per_pixel, settings)
+      }
     }
   }
 

@@ -135,6 +135,20 @@ pub spec fn Verdict.suits(
   }
 }
 
+pub proof fn one_verdict_suits(
+  a: Verdict,
+  b: Verdict,
+  measures: Measures,
+  touches_edge: Bool,
+  mm_per_pixel: F64,
+  settings: Settings,
+) {
+  require settings.are_sound()
+  require a.suits(measures, touches_edge, mm_per_pixel, settings)
+  require b.suits(measures, touches_edge, mm_per_pixel, settings)
+  claim identical(a, b)
+}
+
 pub fn judge(
   measures: Measures,
   touches_edge: Bool,

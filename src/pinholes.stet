@@ -40,6 +40,13 @@ spec fn is_bare(pixel: Point, grid: Grid, mask: [u8]) -> Bool {
   mask.get(pixel.y * grid.width + pixel.x) == 0
 }
 
+// Whether `patched` is the same silhouette, with any of the pixels of its pinholes turned to shell.
+pub spec fn only_patches_pinholes(patched: [u8], grid: Grid, mask: [u8]) -> Bool {
+  patched.size == mask.size and every at, pixel in mask {
+    (patched[at] == 0) == (pixel == 0) or (pixel == 0 and is_in_pinhole(grid.point(at), grid, mask))
+  }
+}
+
 // Returns a mask that has 1 for each pixel of shell or of a pinhole, and 0 for the others.
 pub fn fill(grid: Grid, mask: [u8]) -> List<u8> {
   require mask.size == grid.size()

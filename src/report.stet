@@ -44,27 +44,16 @@ pub spec fn Report.lists_each_label_once(self) -> Bool {
   }
 }
 
-// Whether a label's place in the report, and any grades, are right for a region like this one.
-pub spec fn Report.judges_rightly(
-  self,
-  label: Int,
-  measures: Measures,
-  touches_edge: Bool,
-  mm_per_pixel: F64,
-  settings: Settings,
-) -> Bool {
-  every (region, verdict) in @rows() {
-    if region.label == label {
-      verdict.suits(measures, touches_edge, mm_per_pixel, settings)
-    }
+// Which list a label is in, with any grades that it has.
+pub spec fn Report.verdict_on(self, label: Int) -> Verdict? {
+  if @graded.first_where(oyster => oyster.region.label == label) is some(oyster) {
+    return :graded(oyster.grade)
   }
-}
 
-spec fn Report.rows(self) -> [(Region, Verdict)] {
-  @graded.map(oyster => (oyster.region, Verdict.graded(oyster.grade)))
-    + @cut.map(region => (region, Verdict.cut))
-    + @clumps.map(region => (region, Verdict.clump))
-    + @debris.map(region => (region, Verdict.debris))
+  if @cut.any(region => region.label == label) { return :cut }
+  if @clumps.any(region => region.label == label) { return :clump }
+  if @debris.any(region => region.label == label) { return :debris }
+  none
 }
 
 // `measures` has an item for each label, from label 1 on.
@@ -87,13 +76,9 @@ pub fn survey(
   }
 
   claim every i, own in measures {
-    result.judges_rightly(
-      i + 1,
-      own,
-      reaches_edge(i + 1, labels, grid.width, grid.height),
-      mm_per_pixel,
-      settings,
-    )
+    touches_edge = reaches_edge(i + 1, labels, grid.width, grid.height)
+    result.verdict_on(i + 1) is some(verdict)
+      and verdict.suits(own, touches_edge, mm_per_pixel, settings)
   }
 
   tallies = tally_labels(grid, labels, measures.size)
@@ -101,6 +86,11 @@ pub fn survey(
   for done, tally in tallies {
     invariant report.label_count == done and report.lists_each_label_once()
     invariant report.total_area() == tallies[..done].sum(earlier => earlier.area)
+    invariant every label: Int { label <= done or report.verdict_on(label) is none }
+    invariant every i in 0..done {
+      report.verdict_on(i + 1) is some(verdict)
+        and verdict.suits(measures[i], tallies[i].touches_edge, mm_per_pixel, settings)
+    }
 
     report.add(tally, grading.judge(measures[done], tally.touches_edge, mm_per_pixel, settings))
   }
@@ -110,6 +100,12 @@ pub fn survey(
 
 // Lists the next label.
 fn Report.add(edit self, tally: Tally, verdict: Verdict) {
+  proved require @verdict_on(@label_count + 1) is none
+  claim identical(@verdict_on(@label_count), verdict)
+  claim every label: Int {
+    label == @label_count or identical(@verdict_on(label), (old self).verdict_on(label))
+  }
+
   @label_count += 1
   region = Region {
     label: u32(@label_count),

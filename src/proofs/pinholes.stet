@@ -83,3 +83,87 @@ proof fn pinhole_goes_on(at: Size, grid: Grid, mask: [u8]) {
   prove if here.x > 0 { grid.point(at - 1) == Point { x: here.x - 1, y: here.y } }
   prove grid.point(at - grid.width) == Point { x: here.x, y: here.y - 1 }
 }
+
+pub proof fn patching_changes_no_filling(patched: [u8], grid: Grid, mask: [u8]) {
+  require mask.size == grid.size(), only_patches_pinholes(patched, grid, mask)
+  claim fill(grid, patched) == fill(grid, mask)
+
+  prove every at in 0..mask.size {
+    (patched[at] != 0 or is_in_pinhole(grid.point(at), grid, patched))
+      == (mask[at] != 0 or is_in_pinhole(grid.point(at), grid, mask))
+  } by {
+    here = grid.point(at)
+    prove here.y * grid.width + here.x == at
+    prove every hole: List<Point> {
+      if is_small_hole(hole, grid, mask) and hole.has(here) and patched[at] == 0 {
+        is_in_pinhole(here, grid, patched)
+      }
+    } by {
+      rest_of_hole_is_a_pinhole(hole, here, patched, grid, mask)
+    }
+
+    prove every hole: List<Point> {
+      if is_small_hole(hole, grid, patched) and hole.has(here) { is_in_pinhole(here, grid, mask) }
+    } by {
+      patching_makes_no_pinhole(hole, here, patched, grid, mask)
+    }
+  }
+}
+
+proof fn rest_of_hole_is_a_pinhole(
+  hole: List<Point>,
+  pixel: Point,
+  patched: [u8],
+  grid: Grid,
+  mask: [u8],
+) {
+  require only_patches_pinholes(patched, grid, mask), is_small_hole(hole, grid, mask)
+  require hole.has(pixel), is_bare(pixel, grid, patched)
+  claim is_in_pinhole(pixel, grid, patched)
+
+  rest = hole.filter(other => is_bare(other, grid, patched))
+  prove is_small_hole(rest, grid, patched) and rest.has(pixel)
+}
+
+proof fn patching_makes_no_pinhole(
+  hole: List<Point>,
+  pixel: Point,
+  patched: [u8],
+  grid: Grid,
+  mask: [u8],
+) {
+  require mask.size == grid.size(), only_patches_pinholes(patched, grid, mask)
+  require is_small_hole(hole, grid, patched), hole.has(pixel)
+  claim is_in_pinhole(pixel, grid, mask)
+
+  new = hole.filter(other => not is_in_pinhole(other, grid, mask))
+  prove every other in new { is_walled(other, new, grid, mask) } by {
+    stays_walled(other, hole, new, patched, grid, mask)
+  }
+
+  prove is_small_hole(new, grid, mask)
+}
+
+proof fn stays_walled(
+  pixel: Point,
+  hole: [Point],
+  new: [Point],
+  patched: [u8],
+  grid: Grid,
+  mask: [u8],
+) {
+  require mask.size == grid.size(), only_patches_pinholes(patched, grid, mask)
+  require is_walled(pixel, hole, grid, patched), not is_in_pinhole(pixel, grid, mask)
+  require every other in hole { is_in_pinhole(other, grid, mask) or new.has(other) }
+  claim is_walled(pixel, new, grid, mask)
+
+  Point { x, y } = pixel
+  prove every other in [
+    Point { x: x - 1, y },
+    Point { x, y: y - 1 },
+    Point { x: x + 1, y },
+    Point { x, y: y + 1 },
+  ] {
+    grid.point(other.y * grid.width + other.x) == other and not is_in_pinhole(other, grid, mask)
+  }
+}

@@ -1,0 +1,80 @@
+// Rules that compare two calls of the library. Nothing here is built into it.
+
+import ./oysters { Mask, grade_tray }
+import ./src/grading { Settings }
+import ./src/grid { Grid }
+import ./src/necks
+import ./src/outline
+import ./src/tally { reaches_edge }
+import ./src/numbering { divides_like }
+import ./src/pinholes { only_patches_pinholes }
+import ./src/report { Report }
+
+// Grades a mask, and then the same mask with any of the pixels of its pinholes turned to shell.
+pub fn pinholes_change_nothing(
+  grid: Grid,
+  pierced: [u8],
+  patched: [u8],
+  mm_per_pixel: F64,
+  settings: Settings,
+  edit labels: [u32],
+  edit patched_labels: [u32],
+) -> (Report, Report) {
+  proved require only_patches_pinholes(patched, grid, pierced) and labels == patched_labels
+
+  // The shells are divided in the same way.
+  claim if succeeds { divides_like(labels, patched_labels) }
+
+  // Each gets the same verdict, length, width, size grade and shape.
+  claim if succeeds {
+    every at, label in labels {
+      label == 0 or identical(result.0.verdict_on(label), result.1.verdict_on(patched_labels[at]))
+    }
+  }
+
+  Grid { width, height } = grid
+  spec image = labels
+  report = grade_tray(Mask { pixels: pierced, width, height }, mm_per_pixel, settings, edit labels)
+  patched_mask = Mask { pixels: patched, width, height }
+  patched_report = grade_tray(patched_mask, mm_per_pixel, settings, edit patched_labels)
+
+  proof pinholes.patching_changes_no_filling(patched, grid, pierced)
+  spec whole =
+    necks.labels_after_split(grid, pinholes.fill(grid, pierced), settings.max_neck_ratio, image)
+  prove divides_like(labels, patched_labels)
+  prove every at, label in labels {
+    if label != 0 {
+      identical(report.verdict_on(label), patched_report.verdict_on(patched_labels[at]))
+    }
+  } by {
+    patching_leaves_the_edge(at, grid, pierced, patched, labels, patched_labels)
+    measures = outline.measures_of_label(whole[at], grid, whole)
+    touches_edge = reaches_edge(label, labels, width, height)
+    if report.verdict_on(label) is some(a)
+        and patched_report.verdict_on(patched_labels[at]) is some(b) {
+      grading.one_verdict_suits(a, b, measures, touches_edge, mm_per_pixel, settings)
+    }
+  }
+
+  (report, patched_report)
+}
+
+proof fn patching_leaves_the_edge(
+  at: Size,
+  grid: Grid,
+  pierced: [u8],
+  patched: [u8],
+  labels: [u32],
+  patched_labels: [u32],
+) {
+  require labels.size == pierced.size,
+    only_patches_pinholes(patched, grid, pierced),
+    divides_like(labels, patched_labels)
+  require every i in 0..labels.size {
+    (labels[i] == 0) == (pierced[i] == 0) and (patched_labels[i] == 0) == (patched[i] == 0)
+  }
+
+  require at < labels.size, labels[at] != 0
+  claim reaches_edge(labels[at], labels, grid.width, grid.height)
+    == reaches_edge(patched_labels[at], patched_labels, grid.width, grid.height)
+}
