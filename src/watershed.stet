@@ -11,28 +11,47 @@ pub spec fn covers(labels: [u32], mask: [u8], count: Int) -> Bool {
     and every at in 0..mask.size { (labels[at] != 0) == (mask[at] != 0) and labels[at] <= count }
 }
 
+// Whether each basin has a pixel as deep as `center_depths` says, and the deepest come first.
+pub spec fn has_centers(labels: [u32], depths: [u32], center_depths: [u32]) -> Bool {
+  depths.size == labels.size and every i, depth in center_depths {
+    (any at, label in labels { label == i + 1 and depths[at] == depth })
+      and every earlier in center_depths[..i] { earlier >= depth }
+  }
+}
+
 // Labels each pixel with its basin, and returns the depth of each basin's center. Basin 1 comes
 // first, and none is deeper than an earlier one. All the depths are squared.
 pub fn flood(grid: Grid, mask: [u8], depths: [u32], edit labels: [u32]) -> List<u32> {
   require mask.size == grid.size(), depths.size == mask.size, labels.size == mask.size
   require every at, pixel in mask { (pixel == 0) == (depths[at] == 0) }
   claim covers(labels, mask, result.size)
+  claim has_centers(labels, depths, result)
 
   centers = find_centers(grid, mask, depths)
   var discs = List.filled(mask.size, u32(0)), waiting = List<Size>()
   labels.fill(0)
-  for basin, at in centers { (labels[at], discs[at]) = (u32(basin + 1), at) }
+  for basin, at in centers {
+    invariant every i, center in centers[..basin] { labels[center] == i + 1 }
+
+    (labels[at], discs[at]) = (u32(basin + 1), at)
+  }
 
   // A pixel's basin depends only on the neighbors that the flood reaches before it. So this climbs
   // from each pixel to those, and labels them on the way back. That gives the same basins as
   // flooding the whole picture a level at a time, but works on one shell while it's in the cache.
   for start, pixel in mask {
+    invariant every i, center in centers { labels[center] == i + 1 }
+
     if pixel == 0 { continue }
     waiting.clear()
     while labels[start] == 0 {
       invariant stays_within(labels, mask, centers.size)
       invariant every at in 0..start { mask[at] == 0 or labels[at] != 0 }
       invariant every at in waiting { at < mask.size and mask[at] != 0 }
+      invariant every i, center in centers { labels[center] == i + 1 }
+      invariant every at in waiting {
+        every center in centers { center != at }
+      }
 
       top = waiting.last() else start
       uphill = grid.find_neighbor(top, other => {
@@ -66,10 +85,17 @@ fn floods_before(depths: [u32], a: Size, b: Size) -> Bool {
 
 // The pixels that the flood reaches before any of their neighbors, deepest first.
 fn find_centers(grid: Grid, mask: [u8], depths: [u32]) -> List<u32> {
+  proved require depths.size == mask.size
   claim every at in result { at < mask.size and mask[at] != 0 }
+  claim result.all_distinct(at => at)
+  claim every i, at in result {
+    every earlier in result[..i] { depths[earlier] >= depths[at] }
+  }
 
   var centers = List<u32>()
   for at, pixel in mask {
+    invariant centers.all_distinct(center => center) and every center in centers { center < at }
+
     if pixel != 0 and grid.find_neighbor(at, other => floods_before(depths, other, at)) is none {
       centers.push(u32(at))
     }
