@@ -1,5 +1,6 @@
 // Splits the touching shells in a tray's silhouette, and grades each oyster by length and shape.
 
+import ./src/depth
 import ./src/grading { BadSetting, Settings, falls_in }
 import ./src/grid { Grid, max_pixels }
 import ./src/necks
@@ -124,6 +125,19 @@ export fn grade_tray(
           and verdict.suits(measures, touches_edge, mm_per_pixel, settings)
       }
     }
+  }
+
+  // A dividing line stays only at a convincing neck of the filled mask.
+  claim if succeeds {
+    picture = Grid { width: mask.width, height: mask.height }
+    filled = pinholes.fill(picture, mask.pixels)
+    whole = necks.labels_after_split(picture, filled, settings.max_neck_ratio, old labels)
+    necks.has_only_necks(
+      whole,
+      picture,
+      depth.squared_depths(picture, filled),
+      settings.max_neck_ratio,
+    )
   }
 
   grid = mask.grid()
