@@ -67,13 +67,43 @@ test "shells that touch on all sides come apart" {
   expect labeled(Picture.of_ovals(90, 90, discs)).0 == 16
 }
 
+// A line across the shell's body could end on the one that leans on it.
+test "a shell that another leans on stays whole" {
+  shell = Oval { x: 40.0, y: 50.0, length: 70.0, width: each(14.0, 24.0) }
+  (x, width) = (F64(each(0..6) * 5 + 25), each(10.0, 20.0))
+  leaning = Oval { x, y: 33.0 - shell.width / 2.0, length: 40.0, width, degrees: each(70.0, 90.0) }
+  picture = Picture.of_ovals(80, 70, [shell, leaning])
+  labels = labeled(picture).1
+  expect labels[50 * 80 + 10..50 * 80 + 70].all(label => label == labels[50 * 80 + 40])
+}
+
+test "a neck has to be 2 pixels narrower than its thinner side, whatever the ratio" {
+  pinched = Picture.parse("""
+    ###...
+    ###...
+    ###...
+    ...###
+    ...###
+    ...###
+    """)
+  barely_pinched = Picture.parse("""
+    ###..###
+    ########
+    ########
+    """)
+  expect labeled(pinched, 0.99).0 == 2
+  expect labeled(barely_pinched, 0.99).0 == 1
+}
+
+type Percent = Int where 1 <= it <= 99
+
 // Looks at every two pixels that touch, with none of the basins or spans that `split` keeps.
-fn expect_whole_regions_with_narrow_necks(picture: Picture) {
-  (count, labels) = labeled(picture)
+fn expect_whole_regions_with_narrow_necks(picture: Picture, ratio: F64) {
+  (count, labels) = labeled(picture, ratio)
+  thicknesses = picture.depths().map(squared => 2.0 * F64(squared).sqrt() - 1.0)
   var widths = List.filled(count + 1, 0.0)
-  for at, squared in picture.depths() {
-    widths[labels[at]] = max(widths[labels[at]], 2.0 * F64(squared).sqrt())
-  }
+  for at, thickness in thicknesses { widths[labels[at]] = max(widths[labels[at]], thickness) }
+  widest_necks = widths.map(width => min(ratio * width, width - 2.0) + 1e-9)
 
   var pieces = UnionFind.new(), piece_count = labels.count(label => label != 0)
   var contacts = Map<(u32, u32), List<Point>>()
@@ -84,6 +114,10 @@ fn expect_whole_regions_with_narrow_necks(picture: Picture) {
       if labels[a] == labels[b] {
         piece_count -= Int(pieces.union(a, b))
       } else {
+        // A line across a body may be short, where it ends on a third region, but it's deep.
+        thickness = min(thicknesses[a], thicknesses[b])
+        expect thickness <= min(widest_necks[labels[a]], widest_necks[labels[b]])
+
         pair = (min(labels[a], labels[b]), max(labels[a], labels[b]))
         contacts.get_or_insert(pair, []).push(p.plus(q))
       }
@@ -92,8 +126,8 @@ fn expect_whole_regions_with_narrow_necks(picture: Picture) {
 
   expect piece_count == count
   for (a, b), doubled in contacts {
-    limit = 0.8 * min(widths[a], widths[b])
-    expect doubled.all(p => doubled.all(q => p.distance(q) / 2.0 < limit))
+    limit = min(widest_necks[a], widest_necks[b])
+    expect doubled.all(p => doubled.all(q => p.distance(q) / 2.0 + 1.0 <= limit))
   }
 }
 
@@ -101,10 +135,15 @@ test "in noise, each region is one piece and each neck is narrow" (
   width: SmallSide,
   height: SmallSide,
   seed: u32,
+  percent: Percent,
 ) {
-  expect_whole_regions_with_narrow_necks(Picture.noise(width, height, seed))
+  for ratio in [0.8, F64(percent) / 100.0] {
+    expect_whole_regions_with_narrow_necks(Picture.noise(width, height, seed), ratio)
+  }
 }
 
-test "in a heap, each region is one piece and each neck is narrow" (seed: u32) {
-  expect_whole_regions_with_narrow_necks(Picture.heap(seed))
+test "in a heap, each region is one piece and each neck is narrow" (seed: u32, percent: Percent) {
+  for ratio in [0.8, F64(percent) / 100.0] {
+    expect_whole_regions_with_narrow_necks(Picture.heap(seed), ratio)
+  }
 }
