@@ -21,6 +21,7 @@ Rules 3 to 5 hold only as far as the silhouette shows the shells. It may not giv
 - A shell with a pixel in the first or last row or column is cut, even if it only just reaches it.
 - Whatever the settings, a neck has to be 2 pixels narrower than its thinner side, and notches that add up to less than 2 pixels don't count.
 - Shells that touch in several places have one neck, which is measured across all of those.
+- Notches under the same straight side of a region's convex hull count as one, the deepest.
 - A region that fills less than three quarters of its convex hull, with its pinholes filled, is a clump.
 - A length or an elongation that's exactly on a grade's limit gets the larger grade.
 - The shape is chosen in pixels, so the scale never changes it. On a limit, the reported length over the reported width can round to the other side of it.

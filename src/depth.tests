@@ -28,6 +28,19 @@ test "depths agree with a search of every pixel" (width: SmallSide, height: Smal
   }
 }
 
+// Noise is seldom more than a few pixels deep, and the claim on necks relies on these depths.
+test "depths agree with that search in a heap with holes in it" (seed: u32) {
+  picture = Picture.heap(seed).with_glints(seed)
+  for at, depth in squared_depths(picture.grid, picture.pixels) {
+    expect depth
+      == if picture.pixels[at] == 0 {
+        0
+      } else {
+        plain_squared_depth(picture, picture.grid.point(at))
+      }
+  }
+}
+
 test "a long strip is one pixel deep" {
   grid = each(Grid { width: 1, height: 140_000 }, Grid { width: 140_000, height: 1 })
   expect squared_depths(grid, List.filled(grid.size(), u8(255))).all(depth => depth == 1)
