@@ -112,6 +112,14 @@ test "every pixel of any mask is accounted for" (width: SmallSide, height: Small
   }
 }
 
+// The claims compare calls that start from the same label image, so they'd allow it to matter.
+test "what the label image held before changes nothing" (seed: u32, other_seed: u32) {
+  picture = Picture.heap(seed).with_glints(seed)
+  var labels = graded(Picture.heap(other_seed)).1
+  report = grade_tray(mask_of(picture), 0.5, default_settings(), edit labels)
+  expect (report, labels) == graded(picture)
+}
+
 // An oval by its center, and by how far it reaches along a row and along a column.
 fn oval(x: F64, y: F64, across: F64, down: F64) -> Oval {
   Oval { x, y, length: 2.0 * across, width: 2.0 * down }

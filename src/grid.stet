@@ -20,7 +20,12 @@ pub fn Grid.is_on_edge(self, point: Point) -> Bool {
 
 pub fn Grid.index(self, point: Point) -> Int { point.y * @width + point.x }
 
-pub fn Grid.point(self, index: Size) -> Point { Point { x: index % @width, y: index / @width } }
+pub fn Grid.point(self, index: Size) -> Point {
+  // Other claims say where a pixel is by calling this.
+  claim 0 <= result.x < @width and result.y * @width + result.x == index
+
+  Point { x: index % @width, y: index / @width }
+}
 
 pub fn Point.squared_distance(self, other: Point) -> Int {
   (dx, dy) = (@x - other.x, @y - other.y)
