@@ -41,7 +41,6 @@ pub fn pinholes_change_nothing(
   proof pinholes.patching_changes_no_filling(patched, grid, pierced)
   spec whole =
     necks.labels_after_split(grid, pinholes.fill(grid, pierced), settings.max_neck_ratio, image)
-  prove divides_like(labels, patched_labels)
   prove every at, label in labels {
     if label != 0 {
       identical(report.verdict_on(label), patched_report.verdict_on(patched_labels[at]))

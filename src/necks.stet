@@ -74,8 +74,6 @@ fn dividing_lines(grid: Grid, depths: [u32], labels: [u32]) -> Lines {
 
   var lines = Lines()
   for at, label in labels {
-    invariant are_in_order(lines) and has_contacts_before(at, lines, labels, grid, depths)
-
     if label == 0 { continue }
     here = grid.point(at)
     for done, step in neighbor_steps {

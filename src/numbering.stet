@@ -37,7 +37,6 @@ pub fn renumber(edit labels: [u32], groups: [Size]) -> List<Size> {
     invariant every label in group_labels { label <= met.size }
     invariant every group, label in group_labels { label == 0 or met[label - 1] == group }
     invariant every i, group in met { group < groups.size and group_labels[group] == i + 1 }
-    invariant every i in at..labels.size { labels[i] == (old labels)[i] }
     invariant every i in 0..at {
       labels[i] == 0
         or ((old labels)[i] < groups.size

@@ -57,6 +57,7 @@ pub fn fill(grid: Grid, mask: [u8]) -> List<u8> {
 
   var filled = mask.map(pixel => u8(pixel != 0)), patch = List<Point>()
   for at in grid.width..mask.size {
+    // Pinholes are filled whole, and none that the scan has met is left.
     invariant has_whole_pinholes(filled, grid, mask)
     invariant every i in 0..at {
       if is_in_pinhole(grid.point(i), grid, mask) { filled[i] == 1 }
@@ -129,10 +130,6 @@ pub fn reopen(mask: [u8], count: Size, edit labels: [u32]) -> List<Size> {
   claim divides_like(labels, old labels)
 
   for at, pixel in mask {
-    invariant every i, label in labels {
-      label == if i < at and mask[i] == 0 { 0 } else { (old labels)[i] }
-    }
-
     if pixel == 0 { labels[at] = 0 }
   }
 

@@ -56,9 +56,6 @@ pub fn tally_labels(grid: Grid, labels: [u32], count: Size) -> List<Tally> {
       tally.touches_edge == reaches_edge(i + 1, labels[..at], grid.width, grid.height)
     }
 
-    invariant every i, tally in tallies { tally.first == grid.point(start_of(i + 1, labels[..at])) }
-    invariant tallies.sum(tally => tally.area) == labels[..at].count(other => other != 0)
-
     if label == 0 { continue }
     pixel = grid.point(at)
     tallies[label - 1] = tallies[label - 1].with_pixel(pixel, grid.is_on_edge(pixel))

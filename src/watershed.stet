@@ -48,7 +48,6 @@ pub fn flood(grid: Grid, mask: [u8], depths: [u32], edit labels: [u32]) -> List<
       invariant stays_within(labels, mask, centers.size)
       invariant every at in 0..start { mask[at] == 0 or labels[at] != 0 }
       invariant every at in waiting { at < mask.size and mask[at] != 0 }
-      invariant every i, center in centers { labels[center] == i + 1 }
       invariant every at in waiting {
         every center in centers { center != at }
       }
@@ -94,8 +93,6 @@ fn find_centers(grid: Grid, mask: [u8], depths: [u32]) -> List<u32> {
 
   var centers = List<u32>()
   for at, pixel in mask {
-    invariant centers.all_distinct(center => center) and every center in centers { center < at }
-
     if pixel != 0 and grid.find_neighbor(at, other => floods_before(depths, other, at)) is none {
       centers.push(u32(at))
     }

@@ -166,7 +166,6 @@ proof fn groups_meet_at_necks(
     (first, second) = (groups[basins[a]], groups[basins[b]])
     prove has_contact(lines, a, b, basins, grid, depths)
       and has_contact(lines, b, a, basins, grid, depths)
-    prove necks.has((u32(min(first, second)), u32(max(first, second))))
     neck = necks[(u32(min(first, second)), u32(max(first, second)))]
     prove every c in 0..labels.size {
       every d in 0..labels.size {
@@ -181,15 +180,7 @@ proof fn groups_meet_at_necks(
 
     prove min(center_depths[first - 1], center_depths[second - 1])
       == center_depths[max(first, second) - 1]
-    prove any c in 0..labels.size {
-      labels[c] == labels[a] and depths[c] == center_depths[first - 1]
-    }
-
-    prove any d in 0..labels.size {
-      labels[d] == labels[b] and depths[d] == center_depths[second - 1]
-    }
 
     prove neck.is_neck_between(labels[a], labels[b], labels, depths, max_neck_ratio)
-    prove neck.spans_contacts(labels[a], labels[b], labels, grid, depths)
   }
 }

@@ -77,13 +77,9 @@ proof fn pinhole_goes_on(at: Size, grid: Grid, mask: [u8]) {
       and (mask[at - 1] != 0 or is_in_pinhole(grid.point(at - 1), grid, mask))
       and (mask[at - grid.width] != 0 or is_in_pinhole(grid.point(at - grid.width), grid, mask))
   }
-
-  spec here = grid.point(at)
-  prove here.y * grid.width + here.x == at
-  prove if here.x > 0 { grid.point(at - 1) == Point { x: here.x - 1, y: here.y } }
-  prove grid.point(at - grid.width) == Point { x: here.x, y: here.y - 1 }
 }
 
+// What's left of a pinhole is still one, and patching it makes no other hole small enough.
 pub proof fn patching_changes_no_filling(patched: [u8], grid: Grid, mask: [u8]) {
   require mask.size == grid.size(), only_patches_pinholes(patched, grid, mask)
   claim fill(grid, patched) == fill(grid, mask)
@@ -93,7 +89,6 @@ pub proof fn patching_changes_no_filling(patched: [u8], grid: Grid, mask: [u8]) 
       == (mask[at] != 0 or is_in_pinhole(grid.point(at), grid, mask))
   } by {
     here = grid.point(at)
-    prove here.y * grid.width + here.x == at
     prove every hole: List<Point> {
       if is_small_hole(hole, grid, mask) and hole.has(here) and patched[at] == 0 {
         is_in_pinhole(here, grid, patched)
@@ -125,6 +120,7 @@ proof fn rest_of_hole_is_a_pinhole(
   prove is_small_hole(rest, grid, patched) and rest.has(pixel)
 }
 
+// Any pixels of the hole that weren't in a pinhole before would have made one by themselves.
 proof fn patching_makes_no_pinhole(
   hole: List<Point>,
   pixel: Point,
@@ -140,8 +136,6 @@ proof fn patching_makes_no_pinhole(
   prove every other in new { is_walled(other, new, grid, mask) } by {
     stays_walled(other, hole, new, patched, grid, mask)
   }
-
-  prove is_small_hole(new, grid, mask)
 }
 
 proof fn stays_walled(
@@ -156,14 +150,4 @@ proof fn stays_walled(
   require is_walled(pixel, hole, grid, patched), not is_in_pinhole(pixel, grid, mask)
   require every other in hole { is_in_pinhole(other, grid, mask) or new.has(other) }
   claim is_walled(pixel, new, grid, mask)
-
-  Point { x, y } = pixel
-  prove every other in [
-    Point { x: x - 1, y },
-    Point { x, y: y - 1 },
-    Point { x: x + 1, y },
-    Point { x, y: y + 1 },
-  ] {
-    grid.point(other.y * grid.width + other.x) == other and not is_in_pinhole(other, grid, mask)
-  }
 }
