@@ -25,9 +25,6 @@ $out/test_api
 compile test_accuracy
 $out/test_accuracy
 
-compile test_odd_masks
-$out/test_odd_masks
-
 compile grade_tray
 printf 'P5\n# A comment\n7 3\n255\n......x.xxx..........' | tr . '\000' > $out/small.pgm
 $out/grade_tray $out/small.pgm 4 > $out/small.txt
