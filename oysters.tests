@@ -147,6 +147,18 @@ fn size_table(report: Report) -> List<(u32, Int, Text, Int, Shape)> {
   })
 }
 
+// Alone, the first is 14.25 mm long, and grade 2 starts at 15.
+test "an oyster isn't put in a larger grade by the one that it touches" {
+  pair = Picture.of_ovals(110, 130, [oval(45.0, 45.0, 27.0, 28.0), oval(72.0, 93.0, 26.0, 27.0)])
+  grade = graded(pair, 0.25).0.graded[0].grade
+  expect grade.size == 1 and (grade.length_mm - 14.25).abs() <= 0.25
+}
+
+test "an oyster isn't made a clump by the one that it touches" {
+  expect counts(report_on([oval(45.0, 45.0, 23.0, 23.0), oval(91.0, 53.0, 24.0, 23.0)]))
+    == (2, 0, 0, 0)
+}
+
 test "a pinhole doesn't cut an oyster in two" {
   (report, labels) = graded(with_hole(side_by_side(), 50, 73), 0.25)
   expect size_table(report) == [(1, 2508, "20.25", 3, :long), (2, 2507, "20.25", 3, :long)]
