@@ -1,6 +1,6 @@
 import ./src/grading { Shape, Verdict }
 import ./src/grid { Point }
-import ./src/pictures { Oval, Picture, SmallSide, disc }
+import ./src/pictures { Oval, Picture, SmallSide, disc, touching_pair }
 import ./src/report { Region }
 
 fn mask_of(picture: Picture) -> Mask {
@@ -38,6 +38,26 @@ test "touching oysters are each graded" {
   expect round.grade.size == 1 and round.grade.shape == :round
   expect (long.grade.length_mm - 35.0).abs() <= 0.5 and (long.grade.width_mm - 14.0).abs() <= 0.5
   expect (round.region.center_x - 65.0).abs() <= 0.5 and (round.region.center_y - 50.0).abs() <= 0.5
+}
+
+// Within 3 pixels of where they touch, the silhouette doesn't show whose a pixel is.
+test "oysters that only touch keep their own pixels and sizes" (seed: u32) {
+  pair = touching_pair(seed)
+  picture = Picture.of_ovals(130, 130, pair)
+  (report, labels) = graded(picture)
+  expect counts(report) == (2, 0, 0, 0)
+
+  for oyster in report.graded {
+    Region { label, center_x, center_y, .. } = oyster.region
+    own = pair.min_by(oval => (oval.x - center_x).hypot(oval.y - center_y)) else panic("a pair")
+    expect (oyster.grade.length_mm / 0.5 - own.length).abs() <= 3.0
+    expect (oyster.grade.width_mm / 0.5 - own.width).abs() <= 3.0
+
+    with_margin = Oval { ..own, length: own.length + 6.0, width: own.width + 6.0 }
+    for at, other in labels {
+      if other == label { expect with_margin.has(picture.grid.point(at)) }
+    }
+  }
 }
 
 test "a shell is cut at any of the four edges" {

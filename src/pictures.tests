@@ -47,6 +47,31 @@ pub fn Oval.has(self, point: Point) -> Bool {
   along * along + across * across <= 0.25
 }
 
+// The same oval, moved so that it ends at x, y in the direction of `degrees`.
+pub fn Oval.ending_at(self, x: F64, y: F64, degrees: F64) -> Oval {
+  (turn, aim) = (@degrees.to_radians(), (degrees - @degrees).to_radians())
+  span = (@length * aim.cos()).hypot(@width * aim.sin())
+  along = @length * @length * aim.cos() / span / 2.0
+  across = @width * @width * aim.sin() / span / 2.0
+  Oval {
+    ..self,
+    x: x - along * turn.cos() + across * turn.sin(),
+    y: y - along * turn.sin() - across * turn.cos(),
+  }
+}
+
+// Two ovals of 40 to 60 pixels that touch near the middle of a picture 130 pixels square, and
+// don't overlap.
+pub fn touching_pair(seed: u32) -> List<Oval> {
+  var rng = random.new(seed)
+  (x, y, degrees) = (64.0 + rng.float(), 64.0 + rng.float(), 360.0 * rng.float())
+  List.filled_by(2, side => {
+    length = 40.0 + 20.0 * rng.float()
+    oval = Oval { x, y, length, width: length / (1.0 + rng.float()), degrees: 180.0 * rng.float() }
+    oval.ending_at(x, y, degrees + 180.0 * F64(side))
+  })
+}
+
 pub fn Picture.of_ovals(width: Int, height: Int, ovals: [Oval]) -> Picture {
   grid = Grid { width, height }
   pixels = List.filled_by(grid.size(), at => u8(ovals.any(oval => oval.has(grid.point(at)))))
