@@ -280,7 +280,7 @@ test "oysters keep their own grades when a pinhole changes the order of their la
   heap = Picture.of_ovals(70, 70, [
     oval(51.0, 18.0, 13.0, 13.0),
     oval(42.0, 20.0, 9.0, 13.0),
-    oval(38.0, 39.0, 13.0, 13.0),
+    oval(38.0, 39.0, 12.0, 13.0),
     oval(48.0, 37.0, 5.0, 8.0),
     oval(31.0, 39.0, 12.0, 4.0),
     oval(18.0, 36.0, 10.0, 10.0),

@@ -108,7 +108,9 @@ fn find_centers(grid: Grid, mask: [u8], depths: [u32]) -> List<u32> {
 // would bend that line toward the grid's axes.
 type Pull { basin: u32, disc: u32, power: Int }
 
-// Of the discs that a pixel's flooded neighbors hold, finds the one with most power there.
+// Of the discs that a pixel's flooded neighbors hold, and their own, finds the one with most power
+// there. A large disc can just miss its shell's rim, and without the neighbors' own discs, the next
+// shell's basin could then creep along that rim.
 fn strongest_pull(grid: Grid, depths: [u32], discs: [u32], labels: [u32], at: Size) -> Pull? {
   here = grid.point(at)
   var strongest: Pull? = none
@@ -117,10 +119,11 @@ fn strongest_pull(grid: Grid, depths: [u32], discs: [u32], labels: [u32], at: Si
     neighbor = grid.index(here.plus(step))
     if labels[neighbor] == 0 { continue }
 
-    disc = discs[neighbor]
-    power = Int(depths[disc]) - here.squared_distance(grid.point(disc))
-    if strongest is some(pull) and pull.power >= power { continue }
-    strongest = Pull { basin: labels[neighbor], disc, power }
+    for disc in [discs[neighbor], u32(neighbor)] {
+      power = Int(depths[disc]) - here.squared_distance(grid.point(disc))
+      if strongest is some(pull) and pull.power >= power { continue }
+      strongest = Pull { basin: labels[neighbor], disc, power }
+    }
   }
 
   strongest

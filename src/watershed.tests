@@ -58,11 +58,13 @@ fn plain_flood(picture: Picture) -> List<u32> {
     for step in neighbor_steps {
       if not grid.has(here.plus(step)) { continue }
       other = grid.index(here.plus(step))
-      power = Int(depths[discs[other]]) - here.squared_distance(grid.point(discs[other]))
-      if labels[other] == 0 or power <= best { continue }
+      for disc in [discs[other], other] {
+        power = Int(depths[disc]) - here.squared_distance(grid.point(disc))
+        if labels[other] == 0 or power <= best { continue }
 
-      (best, labels[at]) = (power, labels[other])
-      if power > depths[at] { discs[at] = discs[other] }
+        (best, labels[at]) = (power, labels[other])
+        if power > depths[at] { discs[at] = disc }
+      }
     }
 
     if labels[at] == 0 {
