@@ -35,6 +35,10 @@ cut         1      6      0        1
 graded: 1, cut: 1, clumps: 0, debris: 0
 END
 
+# At this scale the oyster is 9.96 mm long, and grade 1 starts at 10.
+row=$($out/grade_tray $out/small.pgm 3.32 | grep '^oyster' | tr -s ' ')
+test "$row" = "oyster 2 2 1 3 9.9 3.3 0 long" || { echo "got $row"; exit 1; }
+
 compile sample_tray
 $out/sample_tray > $out/sample.pgm
 $out/grade_tray $out/sample.pgm 0.25 $out/sample.ppm > $out/sample.txt
