@@ -44,6 +44,14 @@ $out/sample_tray > $out/sample.pgm
 $out/grade_tray $out/sample.pgm 0.25 $out/sample.ppm > $out/sample.txt
 test "$(wc -c < $out/sample.ppm)" -eq $((16 + 1200 * 800 * 3))
 
+# At any scale, each row's size grade is the one that its printed length falls in.
+for scale in $(seq 10 60); do $out/grade_tray $out/sample.pgm 0.$scale; done > $out/scales.txt
+awk '$1 == "oyster" {
+  rows++
+  size = ($6 >= 10) + ($6 >= 15) + ($6 >= 20) + ($6 >= 30) + ($6 >= 45)
+  if ($8 != size || $7 > $6) { print "the row disagrees with itself: " $0; wrong++ }
+} END { exit wrong || rows < 1000 }' $out/scales.txt
+
 printf 'P5 7 3 255 xx' > $out/short.pgm
 refuses "the mask is cut short" $out/short.pgm 1
 refuses "the mask isn't a binary PGM" SPEC.md 1
