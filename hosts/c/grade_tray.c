@@ -3,6 +3,7 @@
 
 #include <ctype.h>
 #include <inttypes.h>
+#include <math.h>
 #include <stdio.h>
 #include <stdlib.h>
 
@@ -58,6 +59,9 @@ static void print_ungraded(const char *kind, oysters_RegionList regions) {
   }
 }
 
+// Rounding to the nearest tenth could show a length that's in the next size grade.
+static double down_to_tenth(double mm) { return floor(mm * 10) / 10; }
+
 static void print_report(const oysters_Report *report) {
   static const char *const shapes[] = {
       [oysters_Shape_round] = "round", [oysters_Shape_oval] = "oval", [oysters_Shape_long] = "long"};
@@ -66,8 +70,8 @@ static void print_report(const oysters_Report *report) {
   for (size_t i = 0; i < report->graded.size; i++) {
     oysters_Grade grade = report->graded.data[i].grade;
     print_region("oyster", report->graded.data[i].region);
-    printf(" %9.1f %8.1f %4" PRId64 " %s\n", grade.length_mm, grade.width_mm, grade.size,
-           shapes[grade.shape]);
+    printf(" %9.1f %8.1f %4" PRId64 " %s\n", down_to_tenth(grade.length_mm),
+           down_to_tenth(grade.width_mm), grade.size, shapes[grade.shape]);
   }
 
   print_ungraded("cut", report->cut);
