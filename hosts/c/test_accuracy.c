@@ -14,6 +14,7 @@ typedef struct {
   int mismeasured;  // Those of them whose length is off by over a pixel and a twentieth.
   int clumps;       // Rows of the size table that hold most of several shells.
   int fragments;    // Rows that hold most of no shell.
+  int cut;          // Shells that really reach the picture's edge, and were graded.
 } Score;
 
 // Finds the label that has most of each shell's pixels, by Boyer and Moore's majority vote.
@@ -31,8 +32,21 @@ static uint32_t *main_labels(const FakeTray *tray, const uint32_t *labels, size_
   return leaders;
 }
 
-static Score compare(const FakeTray *tray, const uint32_t *label_of, const oysters_Report *report,
-                     double scale) {
+static bool reaches_edge(const FakeTray *tray, TrayRecipe recipe, int shell) {
+  const int *top = tray->owners, *bottom = top + (size_t)(recipe.height - 1) * recipe.width;
+  for (int x = 0; x < recipe.width; x++) {
+    if (top[x] == shell || bottom[x] == shell) return true;
+  }
+
+  for (const int *row = top; row <= bottom; row += recipe.width) {
+    if (row[0] == shell || row[recipe.width - 1] == shell) return true;
+  }
+
+  return false;
+}
+
+static Score compare(const FakeTray *tray, TrayRecipe recipe, const uint32_t *label_of,
+                     const oysters_Report *report, double scale) {
   Score score = {.inside = tray->shell_count};
   for (size_t i = 0; i < report->cut.size; i++) {
     for (int shell = 1; shell <= tray->shell_count; shell++) {
@@ -48,6 +62,7 @@ static Score compare(const FakeTray *tray, const uint32_t *label_of, const oyste
       if (label_of[shell] != oyster.region.label) continue;
       shells++;
       length = tray->lengths[shell];
+      score.cut += reaches_edge(tray, recipe, shell);
     }
 
     score.fragments += shells == 0;
@@ -74,7 +89,7 @@ static Score try_tray(const char *name, TrayRecipe recipe) {
   assert(result.kind == oysters_ReportOrProblem_ok);
 
   uint32_t *label_of = main_labels(&tray, labels.data, size);
-  Score score = compare(&tray, label_of, &result.ok, scale);
+  Score score = compare(&tray, recipe, label_of, &result.ok, scale);
   printf("%s: %d of %d graded alone, %d mismeasured, %d clumps and %d fragments graded, %.2f s\n",
          name, score.alone, score.inside, score.mismeasured, score.clumps, score.fragments, seconds);
   fflush(stdout);
@@ -94,18 +109,18 @@ static TrayRecipe busy_tray(int mean_length, double max_overlap) {
 
 int main(void) {
   Score touching = try_tray("touching", busy_tray(125, 0.02));
-  assert(touching.clumps == 0 && touching.fragments == 0);
+  assert(touching.clumps == 0 && touching.fragments == 0 && touching.cut == 0);
   assert(touching.inside >= 700 && touching.alone >= 0.98 * touching.inside);
   assert(touching.mismeasured <= 0.01 * touching.alone);
 
   // On harder trays, more shells are left in clumps, and a hidden tip makes a shell look short.
   Score overlapping = try_tray("overlapping", busy_tray(90, 0.1));
-  assert(overlapping.clumps == 0 && overlapping.fragments == 0);
+  assert(overlapping.clumps == 0 && overlapping.fragments == 0 && overlapping.cut == 0);
   assert(overlapping.inside >= 700 && overlapping.alone >= 0.75 * overlapping.inside);
   assert(overlapping.mismeasured <= 0.15 * overlapping.alone);
 
   Score coarse = try_tray("coarse", busy_tray(25, 0.02));
-  assert(coarse.clumps == 0 && coarse.fragments == 0);
-  assert(coarse.inside >= 700 && coarse.alone >= 0.65 * coarse.inside);
+  assert(coarse.clumps == 0 && coarse.fragments == 0 && coarse.cut == 0);
+  assert(coarse.inside >= 700 && coarse.alone >= 0.8 * coarse.inside);
   assert(coarse.mismeasured <= 0.03 * coarse.alone);
 }
