@@ -3,10 +3,6 @@
 ## Open questions for the owner
 The figures are from made-up trays.
 1. Should a clump absorb the shells that lean on it? Today a shell that touches one in two places has one wide neck, so it joins, and that can spread. Of 300 jammed 50-pixel shells that overlap by a pixel, between 7 and 248 ended in one clump. Judging each contact alone would grade more, but a hole of 10 pixels or more could then cut a lone oyster in two.
-2. Should a shell count as cut when its dividing line comes within a few pixels of the edge? Today only a region's own pixels count, so a shell whose one pixel on the edge goes to its neighbor is graded. That was 1 of about 20,000 cut 25-pixel shells. A margin would call some whole shells cut.
-3. Should grit that touches an oyster be trimmed off? Today a grain with no convincing neck is part of the oyster. A 1 mm grain on the tip takes 19.75 mm to 20.75, a grade up. With 1 to 3 grains of up to 2.5 mm, two oysters in three are called clumps. Trimming would also take frills off real shells.
-4. Should a pinhole that lies between shells still be filled? Today it is, as you asked, which can hide a pair's notches and get it graded as one oyster. About 1 in 15,000 graded rows of 25-pixel shells is a clump, and both that were looked at had such a pinhole. Leaving those open would let a glint near a contact change a grade.
-5. Should notches under the same straight side of the hull each count? Today only the deepest does, so a shape with two notches on one side is graded where the same two on opposite sides make a clump. Counting each would also call more frilly shells clumps.
 
 ## Rules that must always hold
 1. Every pixel of shell has exactly one label, and no pixel of bare tray has one.
@@ -23,7 +19,8 @@ Rules 3 to 5 hold only as far as the silhouette shows the shells. It may not giv
 ## Other rules
 - Pixels of shell that meet at a corner are touching.
 - Labels run from 1 with no gaps, in the order that a scan of the rows meets them.
-- A shell with a pixel in the first or last row or column is cut, even if it only just reaches it.
+- A shell with a pixel in the first or last row or column is cut, even if it only just reaches it. Only a region's own pixels make it cut, and there's no margin.
+- Grit that touches an oyster with no convincing neck is part of the oyster, and isn't trimmed off.
 - Whatever the settings, a neck has to be 2 pixels narrower than its thinner side, and notches that add up to less than 2 pixels don't count.
 - Shells that touch in several places have one neck, which is measured across all of those.
 - Notches under the same straight side of a region's convex hull count as one, the deepest.
