@@ -9,7 +9,7 @@
 #include <time.h>
 
 typedef struct {
-  int inside;       // Shells that weren't reported as cut.
+  int inside;       // Shells that really don't reach the picture's edge.
   int alone;        // Shells that were graded by themselves.
   int mismeasured;  // Those of them whose length is off by over a pixel and a twentieth.
   int clumps;       // Rows of the size table that hold most of several shells.
@@ -47,11 +47,9 @@ static bool reaches_edge(const FakeTray *tray, TrayRecipe recipe, int shell) {
 
 static Score compare(const FakeTray *tray, TrayRecipe recipe, const uint32_t *label_of,
                      const oysters_Report *report, double scale) {
-  Score score = {.inside = tray->shell_count};
-  for (size_t i = 0; i < report->cut.size; i++) {
-    for (int shell = 1; shell <= tray->shell_count; shell++) {
-      score.inside -= label_of[shell] == report->cut.data[i].label;
-    }
+  Score score = {0};
+  for (int shell = 1; shell <= tray->shell_count; shell++) {
+    score.inside += !reaches_edge(tray, recipe, shell);
   }
 
   for (size_t i = 0; i < report->graded.size; i++) {
