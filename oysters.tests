@@ -1,3 +1,4 @@
+import random
 import ./src/grading { Shape, Verdict }
 import ./src/grid { Point }
 import ./src/pictures { Oval, Picture, SmallSide, disc, touching_pair }
@@ -219,6 +220,60 @@ test "a large hole is no pinhole, so a hollow square is a clump" {
   pixels = List.filled_by(grid.size(), at => u8(5 <= at % 30 <= 24 and 5 <= at / 30 <= 24))
   (report, _) = graded(with_hole(Picture { grid, pixels }, 7, 7, side: 16), 0.25)
   expect counts(report) == (0, 0, 1, 0) and report.clumps[0].area == 144
+}
+
+test "a lone oyster with a larger hole is graded whole" {
+  (radius, area) = each((2.0, 2496), (5.0, 2428), (8.0, 2312))
+  shell = Picture.of_ovals(100, 60, [oval(50.0, 30.0, 40.0, 20.0)])
+  (report, _) = graded(shell.without(oval(50.0, 30.0, radius, radius)), 0.25)
+  expect report.label_count == 1
+  expect size_table(report) is [(1, pixels, "20.25", _, _)] and pixels == area
+}
+
+test "a larger hole doesn't get half of a lone cut shell graded" {
+  radius = each(2.0, 5.0, 8.0)
+  shell = Picture.of_ovals(100, 60, [oval(30.0, 30.0, 40.0, 20.0)])
+  expect counts(graded(shell.without(oval(30.0, 30.0, radius, radius)), 0.25).0) == (0, 1, 0, 0)
+}
+
+// A hole that nearly severs a shell leaves a real neck, so some of these do come apart.
+test "a larger hole seldom divides a lone oyster" {
+  var rng = random.new(1), divided = 0, graded_as_two = 0
+  for _ in 0..1000 {
+    length = 30.0 + 25.0 * rng.float()
+    shell = Oval { x: 30.0, y: 30.0, length, width: length / (1.0 + 1.5 * rng.float()) }
+    hole = disc(
+      30.0 + shell.length * 0.6 * (rng.float() - 0.5),
+      30.0 + shell.width * 0.6 * (rng.float() - 0.5),
+      4.0 + shell.width * 0.4 * rng.float(),
+    )
+    picture = Picture.of_ovals(60, 60, [Oval { ..shell, degrees: 30.0 * rng.float() }])
+    (report, _) = graded(picture.without(hole))
+    divided += Int(report.label_count > 1)
+    graded_as_two += Int(report.graded.size > 1)
+  }
+
+  expect divided <= 34 and graded_as_two == 0
+}
+
+test "two ovals that cross at their middles are one clump" {
+  cross = Picture.of_ovals(120, 120, [oval(60.0, 60.0, 40.0, 15.0), oval(60.0, 60.0, 15.0, 40.0)])
+  (report, _) = graded(cross, 0.25)
+  expect counts(report) == (0, 0, 1, 0) and report.clumps[0].area == 2905
+}
+
+// Eight rows of eight ovals, each of which touches all those around it.
+fn packed_ovals() -> List<Oval> {
+  List.filled_by(64, at => {
+    (i, j) = (at % 8, at / 8)
+    oval(F64(50 + 80 * i + 40 * (j % 2)), F64(30 + 34 * j), 40.0, 20.0)
+  })
+}
+
+test "shells that touch on all sides are each graded" {
+  (report, _) = graded(Picture.of_ovals(720, 320, packed_ovals()), 0.25)
+  expect counts(report) == (64, 0, 0, 0)
+  expect report.graded.all(oyster => 19.75 <= oyster.grade.length_mm <= 20.75)
 }
 
 // All that's reported of each label, in order of label.

@@ -45,14 +45,9 @@ test "one shell stays whole, at any angle and however long it is" {
 }
 
 test "a hole in a silhouette doesn't split it" {
-  var picture =
-    Picture.of_ovals(90, 60, [Oval { x: 45.0, y: 30.0, length: 80.0, width: 36.0, degrees: 20.0 }])
+  shell = Oval { x: 45.0, y: 30.0, length: 80.0, width: 36.0, degrees: 20.0 }
   hole = disc(each(30.0, 45.0), each(24.0, 30.0), each(1.0, 6.0))
-  for at in 0..picture.pixels.size {
-    if hole.has(picture.grid.point(at)) { picture.pixels[at] = 0 }
-  }
-
-  expect labeled(picture).0 == 1
+  expect labeled(Picture.of_ovals(90, 60, [shell]).without(hole)).0 == 1
 }
 
 test "the ratio decides whether a neck is convincing" {

@@ -78,6 +78,15 @@ pub fn Picture.of_ovals(width: Int, height: Int, ovals: [Oval]) -> Picture {
   Picture { grid, pixels }
 }
 
+// Turns an oval to bare tray.
+pub fn Picture.without(take self, hole: Oval) -> Picture {
+  for at in 0..@pixels.size {
+    if hole.has(@grid.point(at)) { @pixels[at] = 0 }
+  }
+
+  self
+}
+
 pub fn Picture.depths(self) -> List<u32> { depth.squared_depths(@grid, @pixels) }
 
 // A label image that holds rubbish, as a caller's may.
