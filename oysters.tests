@@ -276,6 +276,36 @@ test "shells that touch on all sides are each graded" {
   expect report.graded.all(oyster => 19.75 <= oyster.grade.length_mm <= 20.75)
 }
 
+// The shells that are neither under the dropped one nor touch one that is.
+fn farther_out(shells: [Oval], dropped: Oval) -> List<Oval> {
+  stacked = shells.filter(shell => shell.is_against(dropped))
+  shells.filter(shell => not stacked.any(other => shell.is_against(other)))
+}
+
+test "one stacked shell doesn't cost the rest of the tray its sizes" {
+  (width, area, cut_count) = each((720, 160_011, 0), (670, 157_967, 4))
+  dropped = oval(330.0, 166.0, 20.0, 20.0)
+  picture = Picture.of_ovals(width, 320, packed_ovals() + [dropped])
+  (report, labels) = graded(picture, 0.25)
+  expect rows(report).sum(((region, _)) => region.area) == area
+  expect report.cut.size == cut_count
+  expect report.graded.all(oyster => oyster.grade.length_mm <= 21.0)
+
+  var own_labels = Set<u32>()
+  for shell in farther_out(packed_ovals(), dropped) {
+    label = labels[picture.grid.index(shell.center())]
+    own_labels.add(label)
+    verdict = rows(report)[label - 1].1
+    if shell.x + 40.0 >= F64(width) {
+      expect verdict is :cut
+    } else {
+      expect verdict is :graded(grade) and 19.75 <= grade.length_mm <= 20.75
+    }
+  }
+
+  expect own_labels.size == 50
+}
+
 // All that's reported of each label, in order of label.
 fn rows(report: Report) -> List<(Region, Verdict)> {
   var found = report.graded.map(oyster => (oyster.region, Verdict.graded(oyster.grade)))

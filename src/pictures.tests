@@ -47,6 +47,25 @@ pub fn Oval.has(self, point: Point) -> Bool {
   along * along + across * across <= 0.25
 }
 
+pub fn Oval.center(self) -> Point {
+  (x, y) = (@x.round().to_int() else panic("too far"), @y.round().to_int() else panic("too far"))
+  Point { x, y }
+}
+
+// Whether two ovals overlap, or come within about 2 pixels of each other.
+pub fn Oval.is_against(self, other: Oval) -> Bool {
+  grown = Oval { ..other, length: other.length + 4.0, width: other.width + 4.0 }
+  (sin, cos) = (@degrees.to_radians().sin(), @degrees.to_radians().cos())
+  for degrees in 0..360 by 3 {
+    turn = F64(degrees).to_radians()
+    (along, across) = (@length / 2.0 * turn.cos(), @width / 2.0 * turn.sin())
+    on_rim = disc(@x + along * cos - across * sin, @y + along * sin + across * cos, 1.0)
+    if grown.has(on_rim.center()) { return true }
+  }
+
+  @has(other.center())
+}
+
 // The same oval, moved so that it ends at x, y in the direction of `degrees`.
 pub fn Oval.ending_at(self, x: F64, y: F64, degrees: F64) -> Oval {
   (turn, aim) = (@degrees.to_radians(), (degrees - @degrees).to_radians())
