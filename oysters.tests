@@ -1,7 +1,7 @@
 import random
 import ./src/grading { Shape, Verdict }
 import ./src/grid { Point }
-import ./src/pictures { Oval, Picture, SmallSide, disc, touching_pair }
+import ./src/pictures { Oval, Picture, SmallSide, disc, packed_tray, touching_pair }
 import ./src/report { Region }
 
 fn mask_of(picture: Picture) -> Mask {
@@ -304,6 +304,27 @@ test "one stacked shell doesn't cost the rest of the tray its sizes" {
   }
 
   expect own_labels.size == 50
+}
+
+test "wherever a shell is dropped, those farther out are graded as they were" (
+  seed: u32,
+  drop_seed: u32,
+) {
+  var rng = random.new(drop_seed)
+  (x, y, width) = (240.0 * rng.float(), 240.0 * rng.float(), 12.0 + 40.0 * rng.float())
+  dropped = Oval { x, y, length: width * (1.0 + rng.float()), width, degrees: 180.0 * rng.float() }
+  shells = packed_tray(seed)
+  tray = Picture.of_ovals(240, 240, shells)
+  (before, labels_before) = graded(tray)
+  (after, labels_after) = graded(Picture.of_ovals(240, 240, shells + [dropped]))
+  expect before.graded.size >= shells.size / 3
+
+  for shell in farther_out(shells, dropped) {
+    at = tray.grid.index(shell.center())
+    if rows(before)[labels_before[at] - 1].1 is :graded(grade) {
+      expect rows(after)[labels_after[at] - 1].1 == :graded(grade)
+    }
+  }
 }
 
 // All that's reported of each label, in order of label.

@@ -91,9 +91,41 @@ pub fn touching_pair(seed: u32) -> List<Oval> {
   })
 }
 
+// Rows of equal ovals at any angle, each of which touches the six around it. They're large enough
+// that the gaps between them aren't pinholes, and are centered in a picture 240 pixels square.
+pub fn packed_tray(seed: u32) -> List<Oval> {
+  var rng = random.new(seed), ovals = List<Oval>()
+  (width, degrees, overlap) = (26.0 + 4.0 * rng.float(), 180.0 * rng.float(), 0.5 * rng.float())
+  length = width * (1.0 + rng.float())
+  (sin, cos) = (degrees.to_radians().sin(), degrees.to_radians().cos())
+  closeness = 1.0 - overlap / width
+  for row in -9..=9 {
+    for place in -9..=9 {
+      along = closeness * length * (F64(place) + F64(row % 2) / 2.0)
+      across = closeness * width * F64(row) * F64(0.75).sqrt()
+      (x, y) = (120.0 + along * cos - across * sin, 120.0 + along * sin + across * cos)
+      if 0.0 <= x <= 239.0 and 0.0 <= y <= 239.0 {
+        ovals.push(Oval { x, y, length, width, degrees })
+      }
+    }
+  }
+
+  ovals
+}
+
 pub fn Picture.of_ovals(width: Int, height: Int, ovals: [Oval]) -> Picture {
   grid = Grid { width, height }
-  pixels = List.filled_by(grid.size(), at => u8(ovals.any(oval => oval.has(grid.point(at)))))
+  var pixels = List.filled(grid.size(), u8(0))
+  for oval in ovals {
+    center = oval.center()
+    reach = (max(oval.length, oval.width) / 2.0).to_int() else panic("too large")
+    for y in max(center.y - reach - 1, 0)..min(center.y + reach + 2, height) {
+      for x in max(center.x - reach - 1, 0)..min(center.x + reach + 2, width) {
+        if oval.has(Point { x, y }) { pixels[y * width + x] = 1 }
+      }
+    }
+  }
+
   Picture { grid, pixels }
 }
 

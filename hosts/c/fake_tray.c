@@ -1,7 +1,6 @@
 #include "fake_tray.h"
 
 #include <math.h>
-#include <stdbool.h>
 #include <stdlib.h>
 
 enum { RIM_POINTS = 180, TRIES_PER_SHELL = 100000 };
@@ -83,8 +82,8 @@ static int list_pixels(const Shell *shell, TrayRecipe recipe, size_t *pixels) {
   return count;
 }
 
-// Four shells in five have to land against an earlier one.
-static bool may_land(const FakeTray *tray, const size_t *pixels, int area, double max_overlap) {
+// The pixels that lie on earlier shells, as a part of the smallest shell that's involved.
+static double overlap_of(const FakeTray *tray, const size_t *pixels, int area) {
   int overlap = 0, smallest = area;
   for (int i = 0; i < area; i++) {
     int owner = tray->owners[pixels[i]];
@@ -93,8 +92,46 @@ static bool may_land(const FakeTray *tray, const size_t *pixels, int area, doubl
     if (tray->areas[owner] < smallest) smallest = tray->areas[owner];
   }
 
+  return overlap ? (double)overlap / smallest : 0;
+}
+
+// Four shells in five have to land against an earlier one.
+static bool may_land(const FakeTray *tray, const size_t *pixels, int area, double max_overlap) {
+  double overlap = overlap_of(tray, pixels, area);
   bool may_lie_alone = tray->shell_count % 5 == 0 && area > 0;
-  return (overlap > 0 || may_lie_alone) && overlap <= max_overlap * smallest;
+  return (overlap > 0 || may_lie_alone) && overlap <= max_overlap;
+}
+
+static Shell moved(Shell shell, double dx, double dy) {
+  shell.center = (Point){shell.center.x + dx, shell.center.y + dy};
+  for (Point *p = shell.rim; p < shell.rim + RIM_POINTS; p++) *p = (Point){p->x + dx, p->y + dy};
+  return shell;
+}
+
+// Slides a shell into the deepest hollow of the pile, and presses it in as far as it may overlap.
+// The pile covers each column's rows above `pile_ends`, and `pixels` is scratch space.
+static Shell jammed_in(Shell shell, const FakeTray *tray, TrayRecipe recipe, const int *pile_ends,
+                       size_t *pixels) {
+  shell = moved(shell, -shell.center.x, -shell.center.y);
+  Point rest = {0, INFINITY};
+  for (int x = 0; x < recipe.width; x++) {
+    double y = 0;
+    for (const Point *p = shell.rim; p < shell.rim + RIM_POINTS && y < rest.y; p++) {
+      int column = x + p->x + 0.5;
+      if (column >= 0 && column < recipe.width) y = fmax(y, pile_ends[column] - p->y);
+    }
+
+    if (y < rest.y) rest = (Point){x, y};
+  }
+
+  shell = moved(shell, rest.x, rest.y);
+  while (shell.center.y > 0) {
+    Shell pressed = moved(shell, 0, -0.5);
+    if (overlap_of(tray, pixels, list_pixels(&pressed, recipe, pixels)) > recipe.max_overlap) break;
+    shell = pressed;
+  }
+
+  return shell;
 }
 
 FakeTray make_fake_tray(TrayRecipe recipe) {
@@ -104,12 +141,14 @@ FakeTray make_fake_tray(TrayRecipe recipe) {
                    .areas = allocate(recipe.shell_count + 1, sizeof(int)),
                    .lengths = allocate(recipe.shell_count + 1, sizeof(double))};
   size_t *pixels = allocate(size, sizeof *pixels);
+  int *pile_ends = allocate(recipe.width, sizeof *pile_ends);
   uint64_t state = recipe.seed;
 
   for (int tries = 0; tray.shell_count < recipe.shell_count && tries < TRIES_PER_SHELL; tries++) {
     Shell shell = random_shell(&state, recipe);
+    if (recipe.is_jammed) shell = jammed_in(shell, &tray, recipe, pile_ends, pixels);
     int area = list_pixels(&shell, recipe, pixels);
-    if (!may_land(&tray, pixels, area, recipe.max_overlap)) continue;
+    if (!recipe.is_jammed && !may_land(&tray, pixels, area, recipe.max_overlap)) continue;
 
     int number = ++tray.shell_count;
     tray.areas[number] = area;
@@ -117,11 +156,14 @@ FakeTray make_fake_tray(TrayRecipe recipe) {
     for (int i = 0; i < area; i++) {
       tray.pixels[pixels[i]] = 255;
       tray.owners[pixels[i]] = number;
+      int *end = &pile_ends[pixels[i] % recipe.width];
+      *end = fmax(*end, pixels[i] / recipe.width + 1);
     }
 
     tries = 0;
   }
 
+  free(pile_ends);
   free(pixels);
   return tray;
 }

@@ -2,12 +2,14 @@
 #ifndef FAKE_TRAY_H
 #define FAKE_TRAY_H
 
+#include <stdbool.h>
 #include <stdint.h>
 
 typedef struct {
   int width, height, shell_count;
   double mean_length;  // In pixels.
   double max_overlap;  // The part of a shell that may lie on others, or under one of them.
+  bool is_jammed;      // Whether the shells have all slid toward the top of the picture.
   uint64_t seed;
 } TrayRecipe;
 

@@ -15,6 +15,7 @@ typedef struct {
   int clumps;       // Rows of the size table that hold most of several shells.
   int fragments;    // Rows that hold most of no shell.
   int cut;          // Shells that really reach the picture's edge, and were graded.
+  int most_joined;  // The most shells that one region holds.
 } Score;
 
 // Finds the label that has most of each shell's pixels, by Boyer and Moore's majority vote.
@@ -50,6 +51,9 @@ static Score compare(const FakeTray *tray, TrayRecipe recipe, const uint32_t *la
   Score score = {0};
   for (int shell = 1; shell <= tray->shell_count; shell++) {
     score.inside += !reaches_edge(tray, recipe, shell);
+    int joined = 0;
+    for (int other = 1; other <= tray->shell_count; other++) joined += label_of[other] == label_of[shell];
+    if (joined > score.most_joined) score.most_joined = joined;
   }
 
   for (size_t i = 0; i < report->graded.size; i++) {
@@ -88,8 +92,9 @@ static Score try_tray(const char *name, TrayRecipe recipe) {
 
   uint32_t *label_of = main_labels(&tray, labels.data, size);
   Score score = compare(&tray, recipe, label_of, &result.ok, scale);
-  printf("%s: %d of %d graded alone, %d mismeasured, %d clumps and %d fragments graded, %.2f s\n",
-         name, score.alone, score.inside, score.mismeasured, score.clumps, score.fragments, seconds);
+  printf("%s: %d of %d graded alone, %d mismeasured, %d clumps and %d fragments graded, "
+         "at most %d in a region, %.2f s\n", name, score.alone, score.inside, score.mismeasured,
+         score.clumps, score.fragments, score.most_joined, seconds);
   fflush(stdout);
 
   free(label_of);
@@ -103,6 +108,13 @@ static Score try_tray(const char *name, TrayRecipe recipe) {
 static TrayRecipe busy_tray(int mean_length, double max_overlap) {
   return (TrayRecipe){.width = 32 * mean_length, .height = 24 * mean_length, .shell_count = 800,
                       .mean_length = mean_length, .max_overlap = max_overlap, .seed = 7};
+}
+
+// The same shells, slid together so that each rests on its neighbors.
+static TrayRecipe jammed_tray(int mean_length, double max_overlap) {
+  TrayRecipe recipe = busy_tray(mean_length, max_overlap);
+  recipe.is_jammed = true;
+  return recipe;
 }
 
 int main(void) {
@@ -121,4 +133,16 @@ int main(void) {
   assert(coarse.clumps == 0 && coarse.fragments == 0 && coarse.cut == 0);
   assert(coarse.inside >= 700 && coarse.alone >= 0.8 * coarse.inside);
   assert(coarse.mismeasured <= 0.03 * coarse.alone);
+
+  // On a jammed tray each clump has shells leaning on it, and it mustn't spread through them.
+  Score jammed = try_tray("jammed", jammed_tray(50, 0.02));
+  assert(jammed.clumps == 0 && jammed.fragments == 0 && jammed.cut == 0);
+  assert(jammed.inside >= 700 && jammed.alone >= 0.8 * jammed.inside);
+  assert(jammed.mismeasured <= 0.03 * jammed.alone && jammed.most_joined <= 8);
+
+  // Between small shells many gaps are pinholes, and are filled.
+  Score small = try_tray("jammed and coarse", jammed_tray(25, 0.02));
+  assert(small.clumps == 0 && small.fragments == 0 && small.cut == 0);
+  assert(small.inside >= 700 && small.alone >= 0.4 * small.inside);
+  assert(small.mismeasured <= 0.03 * small.alone && small.most_joined <= 16);
 }
