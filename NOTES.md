@@ -1,8 +1,7 @@
 # Notes
 
 ## Open questions for the owner
-The figures are from made-up trays.
-1. Should a clump absorb the shells that lean on it? Today a shell that touches one in two places has one wide neck, so it joins, and that can spread. Of 300 jammed 50-pixel shells that overlap by a pixel, between 7 and 248 ended in one clump. Judging each contact alone would grade more, but a hole of 10 pixels or more could then cut a lone oyster in two.
+None.
 
 ## Rules that must always hold
 1. Every pixel of shell has exactly one label, and no pixel of bare tray has one.
@@ -13,8 +12,9 @@ The figures are from made-up trays.
 6. An oyster's size grade is the one that its length falls in.
 7. A call that's refused leaves my label image as it was.
 8. A pinhole never changes how shells are divided or graded.
+9. A clump doesn't spread across the tray through shells that only touch.
 
-Rules 3 to 5 hold only as far as the silhouette shows the shells. It may not give a clump away, and a hole that's larger than a pinhole passes for a gap between shells.
+Rules 3 to 5 and 9 hold only as far as the silhouette shows the shells. It may not give a clump away, a hole that's larger than a pinhole passes for a gap between shells, and a gap that's a pinhole passes for shell.
 
 ## Other rules
 - Pixels of shell that meet at a corner are touching.
@@ -22,7 +22,8 @@ Rules 3 to 5 hold only as far as the silhouette shows the shells. It may not giv
 - A shell with a pixel in the first or last row or column is cut, even if it only just reaches it. Only a region's own pixels make it cut, and there's no margin.
 - Grit that touches an oyster with no convincing neck is part of the oyster, and isn't trimmed off.
 - Whatever the settings, a neck has to be 2 pixels narrower than its thinner side, and notches that add up to less than 2 pixels don't count.
-- Shells that touch in several places have one neck, which is measured across all of those.
+- Contacts count as one neck when they're between the same two *parts*, and that neck is measured across all of them. The parts are the regions that there would be if each contact were judged alone. Joining two parts doesn't make a new part.
+- Lines between two regions are one contact if the upright boxes around them come within a pixel of each other.
 - Notches under the same straight side of a region's convex hull count as one, the deepest.
 - A region that fills less than three quarters of its convex hull, with its pinholes filled, is a clump.
 - A length or an elongation that's exactly on a grade's limit gets the larger grade.

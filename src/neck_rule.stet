@@ -2,18 +2,57 @@
 
 part of necks
 
-// Whether any two regions that touch do so only within a neck that's convincing for both.
+// Whether any two regions that touch do so only within necks that are convincing for both. Each
+// region is made of whole parts, and one neck takes in every place where two of those touch.
 pub spec fn has_only_necks(labels: [u32], grid: Grid, depths: [u32], max_neck_ratio: F64) -> Bool {
-  depths.size == labels.size and every a in 0..labels.size {
-    every b in 0..labels.size {
-      if 0 < labels[a] and 0 < labels[b] and labels[a] != labels[b] and are_touching(a, b, grid) {
+  any parts: [u32] {
+    are_parts(parts, grid, depths, max_neck_ratio)
+      and is_made_of(labels, parts)
+      and every a in 0..labels.size {
+        every b in 0..labels.size {
+          if are_divided(a, b, labels, grid) {
+            any line: Line {
+              line.spans_contacts(parts[a], parts[b], parts, grid, depths)
+                and line.is_unclipped(labels[a], labels[b], labels, grid, depths)
+                and line.is_neck_between(labels[a], labels[b], labels, depths, max_neck_ratio)
+            }
+          }
+        }
+      }
+  }
+}
+
+// Parts can't be chosen to suit the claim, since each line between them is a convincing neck too.
+spec fn are_parts(parts: [u32], grid: Grid, depths: [u32], max_neck_ratio: F64) -> Bool {
+  every a in 0..parts.size {
+    every b in 0..parts.size {
+      if are_divided(a, b, parts, grid) {
         any line: Line {
-          line.spans_contacts(labels[a], labels[b], labels, grid, depths)
-            and line.is_neck_between(labels[a], labels[b], labels, depths, max_neck_ratio)
+          line.spans(a, b, grid, depths)
+            and line.is_unclipped(parts[a], parts[b], parts, grid, depths)
+            and line.is_neck_between(parts[a], parts[b], parts, depths, max_neck_ratio)
         }
       }
     }
   }
+}
+
+spec fn is_made_of(labels: [u32], parts: [u32]) -> Bool {
+  parts.size == labels.size and every a in 0..labels.size {
+    (parts[a] == 0) == (labels[a] == 0) and every b in 0..labels.size {
+      if parts[a] == parts[b] { labels[a] == labels[b] }
+    }
+  }
+}
+
+// Whether a dividing line runs between two pixels.
+spec fn are_divided(a: Size, b: Size, labels: [u32], grid: Grid) -> Bool {
+  a < labels.size
+    and b < labels.size
+    and 0 < labels[a]
+    and 0 < labels[b]
+    and labels[a] != labels[b]
+    and are_touching(a, b, grid)
 }
 
 spec fn are_touching(a: Size, b: Size, grid: Grid) -> Bool {
@@ -37,6 +76,30 @@ spec fn Line.spans_contacts(
       }
     }
   }
+}
+
+// Whether the line goes as far as the two labels go on touching. It spans every place where they
+// touch, apart from those that are more than a pixel from its box.
+spec fn Line.is_unclipped(
+  self,
+  first: Int,
+  second: Int,
+  labels: [u32],
+  grid: Grid,
+  depths: [u32],
+) -> Bool {
+  every a in 0..labels.size {
+    every b in 0..labels.size {
+      if labels[a] == first and labels[b] == second and are_touching(a, b, grid) {
+        @spans(a, b, grid, depths) or not @is_near(a, b, grid)
+      }
+    }
+  }
+}
+
+spec fn Line.is_near(self, a: Size, b: Size, grid: Grid) -> Bool {
+  (p, q) = (grid.point(a), grid.point(b))
+  @low.x - 2 <= p.x + q.x <= @high.x + 2 and @low.y - 2 <= p.y + q.y <= @high.y + 2
 }
 
 spec fn Line.spans(self, a: Size, b: Size, grid: Grid, depths: [u32]) -> Bool {

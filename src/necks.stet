@@ -25,13 +25,29 @@ pub fn split(grid: Grid, mask: [u8], max_neck_ratio: F64, edit labels: [u32]) ->
 
   depths = depth.squared_depths(grid, mask)
   center_depths = watershed.flood(grid, mask, depths, edit labels)
-  var lines = dividing_lines(grid, depths, labels)
+  var lines = dividing_lines(grid, depths, labels), groups = UnionFind.new()
   spec basins = labels
   spec basin_lines = lines
-  groups = merge_doubtful(edit lines, center_depths, max_neck_ratio)
-  count = renumber(edit labels, groups).size
+  merge_doubtful(edit groups, edit lines, center_depths, max_neck_ratio)
+  spec parts = groups
+  spec part_lines = lines
+
+  // The groups so far are called parts. A hole in one shell would pass for a pair of narrow necks,
+  // so the lines between two parts are now judged as one. That's done only once, since each shell
+  // that a clump takes in can give it a second line with the next, all the way across the tray.
+  lines = bridge_gaps(lines)
+  spec bridged_lines = lines
+  merge_doubtful(edit groups, edit lines, center_depths, max_neck_ratio)
+  count = renumber(edit labels, groups.labels(center_depths.size + 1)).size
+
+  spec part_names = names_of(basins, parts)
+  spec names = names_of(basins, groups)
+  proof contacts_stay_in_lines(part_names, basins, part_lines, basin_lines, parts, grid, depths)
+  proof names_have_centers(part_names, basins, parts, depths, center_depths)
+  proof names_have_centers(names, basins, groups, depths, center_depths)
   proof groups_meet_at_necks(
-    labels, basins, groups, lines, basin_lines, grid, depths, center_depths, max_neck_ratio,
+    labels, names, part_names, groups, lines, bridged_lines, part_lines, grid, depths,
+    center_depths, max_neck_ratio,
   )
   count
 }
@@ -53,8 +69,15 @@ fn Line.include(edit self, other: Line) {
   @squared_depth = max(@squared_depth, other.squared_depth)
 }
 
-// A line is measured from end to end, across any gaps, or a hole in one shell's silhouette would
-// pass for a pair of narrow necks. Its depth counts too, as a short line deep in a shell is no
+// Whether two lines' boxes come within a pixel of each other, which makes them one line.
+fn Line.meets(self, other: Line) -> Bool {
+  @low.y - 2 <= other.high.y
+    and other.low.y - 2 <= @high.y
+    and @low.x - 2 <= other.high.x
+    and other.low.x - 2 <= @high.x
+}
+
+// A line is measured from end to end. Its depth counts too, as a short line deep in a shell is no
 // neck.
 fn Line.neck_width(self) -> F64 {
   claim identical(result, @width())
@@ -65,8 +88,47 @@ fn Line.neck_width(self) -> F64 {
 // A depth reaches to the middle of a bare pixel, which is half a pixel outside the shell.
 fn width_at(squared_depth: u32) -> F64 { 2.0 * F64(squared_depth).sqrt() - 1.0 }
 
-// The line between each pair of basins that touch, with the lower label first.
-type Lines = Map<(u32, u32), Line>
+// The lines between two regions, no two of which meet.
+type Border = List<Line>
+
+fn add_line(edit border: Border, line: Line) {
+  proved require are_apart(border)
+  claim are_apart(border) and holds(border, line) and holds_all(border, old border)
+
+  var joined = line
+  while border.find_where(other => other.meets(joined)) is some(at) {
+    invariant are_apart(border) and joined.contains(line)
+    invariant every other in old border { joined.contains(other) or border.has(other) }
+
+    joined.include(border.swap_remove(at))
+  }
+
+  border.push(joined)
+}
+
+fn add_lines(edit border: Border, lines: [Line]) {
+  proved require are_apart(border)
+  claim are_apart(border) and holds_all(border, lines) and holds_all(border, old border)
+
+  for done, line in lines {
+    invariant are_apart(border) and holds_all(border, lines[..done])
+    invariant holds_all(border, old border)
+
+    add_line(edit border, line)
+  }
+}
+
+// One line that runs across all of a border's gaps.
+fn whole_line(border: Border) -> Line {
+  claim every line in border { result.contains(line) }
+
+  var whole = border[0]
+  for line in border { whole.include(line) }
+  whole
+}
+
+// The border between each pair of regions that touch, with the lower label first.
+type Lines = Map<(u32, u32), Border>
 
 fn dividing_lines(grid: Grid, depths: [u32], labels: [u32]) -> Lines {
   proved require labels.size == grid.size() and depths.size == labels.size
@@ -91,7 +153,7 @@ fn dividing_lines(grid: Grid, depths: [u32], labels: [u32]) -> Lines {
 
       between = here.plus(there)
       line = Line { low: between, high: between, squared_depth: min(depths[at], depths[neighbor]) }
-      lines.get_or_insert((label, labels[neighbor]), line).include(line)
+      add_line(edit lines.get_or_insert((label, labels[neighbor]), []), line)
     }
 
     proof steps_reach_all_that_touch(at, grid)
@@ -100,51 +162,61 @@ fn dividing_lines(grid: Grid, depths: [u32], labels: [u32]) -> Lines {
   lines
 }
 
-// Returns each label's group, which is named after its deepest basin. `lines` becomes the lines
-// between the groups.
-fn merge_doubtful(edit lines: Lines, center_depths: [u32], max_neck_ratio: F64) -> List<Size> {
-  proved require are_in_order(lines)
-  claim are_groups(result) and result.size == center_depths.size + 1
-  claim gathers_into_necks(lines, old lines, result, center_depths, max_neck_ratio)
+fn bridge_gaps(lines: Lines) -> Lines {
+  claim bridges(result, lines)
+
+  var bridged = Lines()
+  for pair, border in lines { bridged[pair] = [whole_line(border)] }
+  bridged
+}
+
+// Merges groups until each line between them is a convincing neck. A group is named after its
+// deepest basin, and `lines` is kept up to date with them.
+fn merge_doubtful(
+  edit groups: UnionFind,
+  edit lines: Lines,
+  center_depths: [u32],
+  max_neck_ratio: F64,
+) {
+  proved require is_grouping(groups) and are_between(lines, groups)
+  claim is_grouping(groups) and only_merges(groups, old groups) and are_between(lines, groups)
+  claim gathers(lines, old lines, groups) and are_necks(lines, center_depths, max_neck_ratio)
 
   // A merge can join two short lines into a doubtful one, so this goes on until nothing changes.
-  var groups = UnionFind.new()
   while merge_once(edit groups, lines, center_depths, max_neck_ratio) {
-    invariant is_grouping(groups) and are_in_order(lines) and gathers(lines, old lines, groups)
+    invariant is_grouping(groups) and only_merges(groups, old groups)
+    invariant are_between(lines, groups) and gathers(lines, old lines, groups)
 
     lines = lines_between(edit groups, lines)
   }
-
-  groups.labels(center_depths.size + 1)
 }
 
-// Returns whether it merged anything. The widest necks go first, so that a shell's own basins have
-// come together by the time that its true necks are judged.
+// Returns whether it merged anything. The widest borders go first, so that a shell's own basins
+// have come together by the time that its true necks are judged.
 fn merge_once(
   edit groups: UnionFind,
   lines: Lines,
   center_depths: [u32],
   max_neck_ratio: F64,
 ) -> Bool {
-  proved require is_grouping(groups) and are_in_order(lines)
+  proved require is_grouping(groups) and are_between(lines, groups)
   claim is_grouping(groups) and only_merges(groups, old groups)
   claim result or groups.has_same_roots(old groups)
-  claim result or every (a, b), line in lines {
-    is_settled(a, b, line.width(), old groups, center_depths, max_neck_ratio)
-  }
+  claim result or are_necks(lines, center_depths, max_neck_ratio)
 
-  var widest_first = lines.map((pair, line) => (pair, line.neck_width())), has_merged = false
-  widest_first.sort_by(((_, neck_width)) => -neck_width)
-  for done, ((a, b), neck_width) in widest_first {
+  var widest_first = lines.map((pair, border) => (pair, whole_line(border).neck_width()))
+  var has_merged = false
+  widest_first.sort_by(((_, width)) => -width)
+  for done, ((a, b), _) in widest_first {
     invariant is_grouping(groups) and only_merges(groups, old groups)
     invariant has_merged or groups.has_same_roots(old groups)
-    invariant has_merged or every (pair, width) in widest_first[..done] {
-      is_settled(pair.0, pair.1, width, old groups, center_depths, max_neck_ratio)
+    invariant has_merged or every (pair, _) in widest_first[..done] {
+      lines.get(pair) is some(border) and is_settled(border, pair.1, center_depths, max_neck_ratio)
     }
 
     // A set's root is its lowest number, so the higher root is the thinner group's deepest basin.
-    thinner = max(groups.find(a), groups.find(b))
-    if not is_convincing(neck_width, width_at(center_depths[thinner - 1]), max_neck_ratio) {
+    body_width = width_at(center_depths[max(groups.find(a), groups.find(b)) - 1])
+    if not lines[(a, b)].all(line => is_convincing(line.neck_width(), body_width, max_neck_ratio)) {
       if groups.union(a, b) { has_merged = true }
     }
   }
@@ -155,19 +227,19 @@ fn merge_once(
 fn lines_between(edit groups: UnionFind, lines: Lines) -> Lines {
   proved require is_grouping(groups) and are_in_order(lines)
   claim groups.has_same_roots(old groups)
-    and are_in_order(result)
+    and are_between(result, old groups)
     and gathers(result, lines, old groups)
 
   var joined = Lines()
-  for (a, b), line in lines {
-    invariant groups.has_same_roots(old groups) and are_in_order(joined)
-    invariant every pair, part in lines {
-      _rest.has(pair) or takes_in(joined, pair.0, pair.1, part, old groups)
+  for (a, b), border in lines {
+    invariant groups.has_same_roots(old groups) and are_between(joined, old groups)
+    invariant every pair, other in lines {
+      _rest.has(pair) or takes_in(joined, pair.0, pair.1, other, old groups)
     }
 
     (first, second) = (u32(groups.find(a)), u32(groups.find(b)))
     if first != second {
-      joined.get_or_insert((min(first, second), max(first, second)), line).include(line)
+      add_lines(edit joined.get_or_insert((min(first, second), max(first, second)), []), border)
     }
   }
 

@@ -1,4 +1,4 @@
-import ./pictures { Oval, Picture, SmallSide, disc, parse_labels }
+import ./pictures { Oval, Picture, SmallSide, disc, packed_tray, parse_labels }
 
 fn labeled(picture: Picture, max_neck_ratio: F64 = 0.8) -> (Size, List<u32>) {
   var labels = picture.stale_labels()
@@ -92,6 +92,19 @@ test "a neck has to be 2 pixels narrower than its thinner side, whatever the rat
 
 type Percent = Int where 1 <= it <= 99
 
+// Chains together the contacts that are within a pixel of each other. They're in half pixels.
+fn unbroken_lines(contacts: [Point]) -> List<List<Point>> {
+  var chains = UnionFind.new(), lines = Map<Size, List<Point>>()
+  for i, p in contacts {
+    for j, q in contacts[..i] {
+      if (p.x - q.x).abs() <= 2 and (p.y - q.y).abs() <= 2 { _ = chains.union(i, j) }
+    }
+  }
+
+  for i, p in contacts { lines.get_or_insert(chains.find(i), []).push(p) }
+  lines.values()
+}
+
 // Looks at every two pixels that touch, with none of the basins or spans that `split` keeps.
 fn expect_whole_regions_with_narrow_necks(picture: Picture, ratio: F64) {
   (count, labels) = labeled(picture, ratio)
@@ -122,7 +135,9 @@ fn expect_whole_regions_with_narrow_necks(picture: Picture, ratio: F64) {
   expect piece_count == count
   for (a, b), doubled in contacts {
     limit = min(widest_necks[a], widest_necks[b])
-    expect doubled.all(p => doubled.all(q => p.distance(q) / 2.0 + 1.0 <= limit))
+    for line in unbroken_lines(doubled) {
+      expect line.all(p => line.all(q => p.distance(q) / 2.0 + 1.0 <= limit))
+    }
   }
 }
 
@@ -141,4 +156,9 @@ test "in a heap, each region is one piece and each neck is narrow" (seed: u32, p
   for ratio in [0.8, F64(percent) / 100.0] {
     expect_whole_regions_with_narrow_necks(Picture.heap(seed), ratio)
   }
+}
+
+test "around a stack, each region is one piece and each neck is narrow" {
+  stack = Picture.of_ovals(160, 160, packed_tray(u32(each(0..12))) + [disc(80.0, 80.0, 30.0)])
+  expect_whole_regions_with_narrow_necks(stack, 0.8)
 }
