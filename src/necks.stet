@@ -88,7 +88,8 @@ fn Line.neck_width(self) -> F64 {
 // A depth reaches to the middle of a bare pixel, which is half a pixel outside the shell.
 fn width_at(squared_depth: u32) -> F64 { 2.0 * F64(squared_depth).sqrt() - 1.0 }
 
-// The lines between two regions, no two of which meet.
+// The lines between two regions, no two of which meet. They're in order of `high.y`, so that a
+// border with very many needn't be searched from its top each time.
 type Border = List<Line>
 
 fn add_line(edit border: Border, line: Line) {
@@ -96,14 +97,25 @@ fn add_line(edit border: Border, line: Line) {
   claim are_apart(border) and holds(border, line) and holds_all(border, old border)
 
   var joined = line
-  while border.find_where(other => other.meets(joined)) is some(at) {
+  while find_meeting(border, joined) is some(at) {
     invariant are_apart(border) and joined.contains(line)
     invariant every other in old border { joined.contains(other) or border.has(other) }
 
-    joined.include(border.swap_remove(at))
+    joined.include(border.remove(at))
   }
 
-  border.push(joined)
+  border.insert(border.partition_point(other => other.high.y <= joined.high.y), joined)
+}
+
+fn find_meeting(border: Border, line: Line) -> Size? {
+  proved require are_apart(border)
+  claim if result is some(at) { at < border.size }
+  claim if result is none {
+    every other in border { other.is_clear_of(line) }
+  }
+
+  start = border.partition_point(other => other.high.y < line.low.y - 2)
+  border[start..].find_where(other => other.meets(line)).map(at => start + at)
 }
 
 fn add_lines(edit border: Border, lines: [Line]) {

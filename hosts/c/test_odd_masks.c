@@ -13,6 +13,13 @@ static bool rings(int x, int y) { return (int)hypot(x - 2000, y - 1500) % 6 < 3;
 static bool checkers(int x, int y) { return (x + y) % 2; }
 static bool dots(int x, int y) { return x % 2 && y % 2; }
 
+// Two combs whose teeth lie between each other's, and touch them every 6 pixels.
+static bool combs(int x, int y) {
+  if (x < 20 || x >= 3980) return true;
+  if (y / 9 % 2 ? x < 30 : x >= 3970) return false;
+  return y % 9 < 7 || (x % 6 == 0 && x > 40 && x < 3960);
+}
+
 static uint32_t scramble(int x, int y) {
   uint64_t bits = ((uint64_t)x << 32 | (uint64_t)y) * 0x9e3779b97f4a7c15u;
   return (bits ^ bits >> 32) * 0x9e3779b97f4a7c15u >> 32;
@@ -64,6 +71,7 @@ int main(void) {
   try_mask("rings", 4000, 3000, rings);
   try_mask("checkers", 4000, 3000, checkers);
   try_mask("dots", 4000, 3000, dots);
+  try_mask("combs", 4000, 3000, combs);
   try_mask("even noise", 4000, 3000, even_noise);
   try_mask("dense noise", 4000, 3000, dense_noise);
 }

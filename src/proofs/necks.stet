@@ -59,16 +59,18 @@ spec fn holds_all(border: [Line], lines: [Line]) -> Bool {
   every line in lines { holds(border, line) }
 }
 
-// Whether no two of the lines come within a pixel of each other.
+// Whether there's more than a pixel between two lines' boxes.
+spec fn Line.is_clear_of(self, other: Line) -> Bool {
+  @high.x + 2 < other.low.x
+    or other.high.x + 2 < @low.x
+    or @high.y + 2 < other.low.y
+    or other.high.y + 2 < @low.y
+}
+
+// Whether the lines are in order, and each is clear of the others.
 spec fn are_apart(border: [Line]) -> Bool {
   every i, line in border {
-    every j, other in border {
-      i == j
-        or line.high.x + 2 < other.low.x
-        or other.high.x + 2 < line.low.x
-        or line.high.y + 2 < other.low.y
-        or other.high.y + 2 < line.low.y
-    }
+    every earlier in border[..i] { earlier.high.y <= line.high.y and earlier.is_clear_of(line) }
   }
 }
 
