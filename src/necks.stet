@@ -122,12 +122,7 @@ fn add_lines(edit border: Border, lines: [Line]) {
   proved require are_apart(border)
   claim are_apart(border) and holds_all(border, lines) and holds_all(border, old border)
 
-  for done, line in lines {
-    invariant are_apart(border) and holds_all(border, lines[..done])
-    invariant holds_all(border, old border)
-
-    add_line(edit border, line)
-  }
+  for line in lines { add_line(edit border, line) }
 }
 
 // One line that runs across all of a border's gaps.

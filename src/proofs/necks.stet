@@ -258,8 +258,6 @@ proof fn parts_meet_at_necks(
       }
     }
   } by {
-    prove has_contact(necks, a, b, parts, grid, depths)
-      and has_contact(necks, b, a, parts, grid, depths)
     border = necks[(min(parts[a], parts[b]), max(parts[a], parts[b]))]
     if border.first_where(line => line.spans(a, b, grid, depths)) is some(neck) {
       line_is_a_neck(neck, a, b, parts, parts, necks, grid, depths, center_depths, max_neck_ratio)
