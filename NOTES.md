@@ -13,6 +13,11 @@ None.
 7. A call that's refused leaves my label image as it was.
 8. A pinhole never changes how shells are divided or graded.
 9. A clump doesn't spread across the tray through shells that only touch.
+10. The order of the trays changes no figure of the lot, even in its last digit.
+11. Every shell in the head count comes from exactly one region, so the regions add up to their tray, and the trays to the lot.
+12. Cut shells and clumps never get a size grade, and never move the lot's size figures.
+13. Trays that were graded with different settings are never mixed in a lot.
+14. A refusal never spoils what we've gathered so far.
 
 Rules 3 to 5 and 9 hold only as far as the silhouette shows the shells. It may not give a clump away, a hole that's larger than a pinhole passes for a gap between shells, and a gap that's a pinhole passes for shell.
 
@@ -29,3 +34,10 @@ Rules 3 to 5 and 9 hold only as far as the silhouette shows the shells. It may n
 - A length or an elongation that's exactly on a grade's limit gets the larger grade.
 - The shape is chosen in pixels, so the scale never changes it. On a limit, the reported length over the reported width can round to the other side of it.
 - A picture has at least one pixel and fewer than 2^32, since labels have 32 bits.
+- A lot's sizes come from its graded oysters alone. The median of an even number is the mean of the middle two, and the deviation divides by their number. With no graded oyster the lengths are absent.
+- A region's area is its reported pixels times the square of its own tray's scale. The typical shell's is the one given, or else the mean of the whole lot's graded oysters. With neither, there's no head count.
+- A graded oyster counts as one, and debris as none. A clump or a cut region counts as its area over the typical shell's, to the nearest whole number with halves up, and a clump as at least one.
+- Areas are worked out exactly, from the shortest decimals that give the scales and the typical area. So 250 pixels at 0.3 mm are exactly two and a half shells of 9 mm², and count 3.
+- Settings are the same only if every number in them is equal, even one that would have changed no grade.
+- A count is too large to give from 2^63 up. The lot's own typical area is too large if no double holds it, and is given as 0 if it's too small for one.
+- Trays are numbered from 0 in the library, and named by their files in the small caller. If several are at fault, a refusal names the first.
