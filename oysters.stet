@@ -1,12 +1,15 @@
 // Splits the touching shells in a tray's silhouette, and grades each oyster by length and shape.
+// Sums up a lot that fills many trays.
 
 import ./src/depth
 import ./src/grading { BadSetting, Settings, falls_in }
 import ./src/grid { Grid, max_pixels }
+import ./src/lot { Summary }
 import ./src/necks
 import ./src/numbering { divides_like, is_in_row_order }
 import ./src/outline
 import ./src/pinholes
+import ./src/record { LotProblem, TrayRecord }
 import ./src/report { Report, survey }
 import ./src/tally { area_of, reaches_edge }
 import ./src/watershed { covers }
@@ -150,6 +153,22 @@ export fn grade_tray(
   measures = outline.measure_all(grid, labels, count)
   old_labels = pinholes.reopen(mask.pixels, count, edit labels)
   survey(grid, labels, old_labels.map(label => measures[label - 1]), mm_per_pixel, settings)
+}
+
+// Grades a tray as `grade_tray` does, and returns its report as a record to keep for the lot.
+export fn record_tray(
+  mask: Mask,
+  mm_per_pixel: F64,
+  settings: Settings,
+  edit labels: [u32],
+) -> TrayRecord fails Problem {
+  report = grade_tray(mask, mm_per_pixel, settings, edit labels)
+  TrayRecord { report, mm_per_pixel, settings: settings.numbers() }
+}
+
+// Sums up the trays, which all have to have been graded with `settings`. The records are only read.
+export fn summarize_lot(trays: [TrayRecord], settings: Settings) -> Summary fails LotProblem {
+  lot.summarize(trays, settings)
 }
 
 fn Mask.grid(self) -> Grid fails Problem {

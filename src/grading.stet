@@ -68,6 +68,19 @@ fn rises_from(floor: F64, limits: [F64]) -> Bool {
     and every at in 1..limits.size { limits[at - 1] < limits[at] }
 }
 
+// A copy of all that's in the settings, which can outlive the caller's list of grades.
+pub fn Settings.numbers(self) -> List<F64> {
+  limits: List<F64> = [
+    @max_neck_ratio,
+    @max_notch_ratio,
+    @min_length_mm,
+    @max_length_mm,
+    @oval_elongation,
+    @long_elongation,
+  ]
+  limits + @grade_starts_mm
+}
+
 pub spec fn Settings.rules_out(self, length_mm: F64) -> Bool {
   length_mm < @min_length_mm or length_mm > @max_length_mm
 }
@@ -192,7 +205,7 @@ pub spec fn falls_in(length_mm: F64, size: Int, starts_mm: [F64]) -> Bool {
     and (size == starts_mm.size or not starts_mm[size] <= length_mm)
 }
 
-fn size_grade(length_mm: F64, starts_mm: [F64]) -> Size {
+pub fn size_grade(length_mm: F64, starts_mm: [F64]) -> Size {
   claim falls_in(length_mm, result, starts_mm)
 
   starts_mm.find_where(start => not start <= length_mm) else starts_mm.size

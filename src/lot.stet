@@ -1,0 +1,31 @@
+// Sums up a lot from the records of its trays.
+
+import ./record { LotProblem, TrayRecord }
+import ./grading { Settings }
+import ./sizes { ShapeCounts }
+
+// How many regions there are of each kind.
+pub data RegionCounts { graded: Size, clumps: Size, cut: Size, debris: Size }
+
+// What's known of a whole lot.
+pub data Summary {
+  // The graded oysters, with a row for each size grade from 0 up.
+  sizes: List<ShapeCounts>,
+  regions: RegionCounts,
+}
+
+pub fn summarize(trays: [TrayRecord], settings: Settings) -> Summary fails LotProblem {
+  if settings.fault() is some(setting) { fail :bad_setting(setting) }
+  for at, tray in trays { tray.check(at, settings) }
+
+  grades = trays.flat_map(tray => tray.report.graded.map(oyster => oyster.grade))
+  Summary {
+    sizes: sizes.count_by_grade(grades, settings.grade_starts_mm.size + 1),
+    regions: RegionCounts {
+      graded: grades.size,
+      clumps: trays.sum(tray => tray.report.clumps.size),
+      cut: trays.sum(tray => tray.report.cut.size),
+      debris: trays.sum(tray => tray.report.debris.size),
+    },
+  }
+}

@@ -1,0 +1,138 @@
+// Tests of whole lots, through the library's own calls.
+
+import /oysters { Mask, record_tray, summarize_lot }
+import ./pictures { Oval, Picture }
+
+// Each oval is given by its center, and by how far it reaches along a row and along a column.
+fn picture_of(width: Int, height: Int, ovals: [(F64, F64, F64, F64)]) -> Picture {
+  Picture.of_ovals(width, height, ovals.map(((x, y, across, down)) => Oval {
+    x,
+    y,
+    length: 2.0 * across,
+    width: 2.0 * down,
+  }))
+}
+
+fn mask_of(picture: Picture) -> Mask {
+  Mask { pixels: picture.pixels, width: picture.grid.width, height: picture.grid.height }
+}
+
+fn recorded(picture: Picture, mm_per_pixel: F64, settings: Settings = Settings {}) -> TrayRecord {
+  var labels = picture.stale_labels()
+  record_tray(mask_of(picture), mm_per_pixel, settings, edit labels)
+}
+
+// Three oysters.
+fn tray_p(mm_per_pixel: F64 = 0.25, settings: Settings = Settings {}) -> TrayRecord {
+  ovals = [(50.0, 30.0, 36.0, 20.0), (150.0, 30.0, 20.0, 20.0), (240.0, 30.0, 45.0, 15.0)]
+  recorded(picture_of(300, 60, ovals), mm_per_pixel, settings)
+}
+
+// One clump.
+fn tray_x(mm_per_pixel: F64 = 0.25) -> TrayRecord {
+  recorded(picture_of(120, 120, [(60.0, 60.0, 40.0, 15.0), (60.0, 60.0, 15.0, 40.0)]), mm_per_pixel)
+}
+
+// Two cut shells and a speck.
+fn tray_e() -> TrayRecord {
+  ovals = [(30.0, 30.0, 40.0, 20.0), (225.0, 30.0, 40.0, 20.0), (120.0, 30.0, 3.0, 3.0)]
+  recorded(picture_of(200, 60, ovals), 0.25)
+}
+
+fn summary_of(trays: [TrayRecord]) -> Summary { summarize_lot(trays, Settings {}) }
+
+// Each size grade's round, oval and long oysters.
+fn size_table(summary: Summary) -> List<(Int, Int, Int)> {
+  summary.sizes.map(row => (Int(row.round), Int(row.oval), Int(row.long)))
+}
+
+fn expect_sizes_of_p(summary: Summary) {
+  expect size_table(summary) == [(0, 0, 0), (1, 0, 0), (0, 1, 0), (0, 0, 1), (0, 0, 0), (0, 0, 0)]
+}
+
+fn expect_no_sizes(summary: Summary) { expect summary.sizes == List.filled(6, ShapeCounts {}) }
+
+test "a record has the labels and the report that grading gives" (seed: u32) {
+  picture = Picture.heap(seed)
+  var labels = picture.stale_labels(), graded_labels = picture.stale_labels()
+  record = record_tray(mask_of(picture), 0.5, Settings {}, edit labels)
+  expect record.report == oysters.grade_tray(mask_of(picture), 0.5, Settings {}, edit graded_labels)
+  expect labels == graded_labels and record.mm_per_pixel == 0.5
+}
+
+test "one tray of oysters" {
+  expect tray_p().report.graded.map(oyster => oyster.region.area).sorted() == [1257, 2117, 2249]
+  summary = summary_of([tray_p()])
+  expect_sizes_of_p(summary)
+  expect summary.regions == RegionCounts { graded: 3, clumps: 0, cut: 0, debris: 0 }
+}
+
+test "oysters, a clump and cut shells, in any order" {
+  trays = [tray_p(), tray_x(), tray_e()]
+  order = each([0, 1, 2], [0, 2, 1], [1, 0, 2], [1, 2, 0], [2, 0, 1], [2, 1, 0])
+  summary = summary_of(order.map(at => trays[at]))
+  expect_sizes_of_p(summary)
+  expect summary.regions == RegionCounts { graded: 3, clumps: 1, cut: 2, debris: 1 }
+}
+
+test "a later tray at another scale changes the summary" {
+  after = summary_of([tray_p(), tray_x(), tray_p(0.5)])
+  expect size_table(after) == [(0, 0, 0), (1, 0, 0), (0, 1, 0), (1, 0, 1), (0, 1, 0), (0, 0, 1)]
+}
+
+test "a clump alone" {
+  summary = summary_of([tray_x()])
+  expect_no_sizes(summary)
+  expect summary.regions == RegionCounts { graded: 0, clumps: 1, cut: 0, debris: 0 }
+}
+
+test "no trays" {
+  summary = summary_of([])
+  expect_no_sizes(summary)
+  expect summary.regions == RegionCounts { graded: 0, clumps: 0, cut: 0, debris: 0 }
+}
+
+test "the size table has the lot's own grades" {
+  settings = Settings { grade_starts_mm: [20.0] }
+  expect size_table(summarize_lot([tray_p(0.25, settings)], settings)) == [(1, 1, 0), (0, 0, 1)]
+}
+
+test "a tray that was graded with any other setting is refused" {
+  for other in [
+    Settings { max_neck_ratio: 0.81 },
+    Settings { max_notch_ratio: 0.17 },
+    Settings { min_length_mm: 3.0 },
+    Settings { max_length_mm: 81.0 },
+    Settings { grade_starts_mm: [10.0, 15.0, 20.0, 30.0, 46.0] },
+    Settings { grade_starts_mm: [10.0, 15.0, 20.0, 30.0] },
+    Settings { oval_elongation: 1.31 },
+    Settings { long_elongation: 2.01 },
+  ] {
+    trays = [tray_x(), tray_p(0.25, other)]
+    expect summarize_lot(trays, Settings {}) fails :other_settings(1)
+    expect summarize_lot(trays, other) fails :other_settings(0)
+  }
+}
+
+test "bad settings are refused, even with no trays" {
+  expect summarize_lot([], Settings { max_neck_ratio: 2.0 }) fails :bad_setting(:neck_ratio)
+}
+
+test "a bad scale is refused, both in grading and in a record" {
+  scale = each(0.0, -1.0, F64.infinity(), F64.nan())
+  expect tray_x(scale) fails :bad_scale
+  expect summary_of([tray_e(), TrayRecord { ..tray_x(), mm_per_pixel: scale }]) fails :bad_scale(1)
+}
+
+test "a record with an impossible oyster is refused" {
+  var damaged = tray_p()
+  edit oyster = damaged.report.graded[1]
+  match each(0..4) {
+    0 => oyster.region.area = 0
+    1 => oyster.grade.size = each(0, 6)
+    2 => oyster.grade.length_mm = each(F64.nan(), 50.0)
+    else => oyster.grade = grading.Grade { ..oyster.grade, length_mm: F64.infinity(), size: 5 }
+  }
+
+  expect summary_of([tray_x(), damaged]) fails :damaged_record(1)
+}

@@ -1,0 +1,35 @@
+// What the caller keeps of each tray of a lot, and what can be wrong with a lot.
+
+import ./grading { BadSetting, Settings }
+import ./report { Oyster, Report }
+
+// All that a lot needs of one tray. It points into nothing that the tray was graded from.
+pub data TrayRecord {
+  report: Report,
+  mm_per_pixel: F64,
+  // The numbers in the settings that it was graded with. They're only for comparing.
+  settings: List<F64>,
+}
+
+// Why a lot wasn't summarized. A case that holds a number names a tray, counting from 0.
+pub type LotProblem =
+  | bad_setting(BadSetting)
+  // The tray's scale isn't a finite number above 0.
+  | bad_scale(Size)
+  // The tray wasn't graded with the lot's settings.
+  | other_settings(Size)
+  // The tray has a graded oyster whose area, length or size grade can't be right.
+  | damaged_record(Size)
+
+// The caller holds the records, and may have read them back from its own files.
+pub fn TrayRecord.check(self, at: Size, settings: Settings) fails LotProblem {
+  if not 0.0 < @mm_per_pixel < F64.infinity() { fail :bad_scale(at) }
+  if @settings != settings.numbers() { fail :other_settings(at) }
+  if not @report.graded.all(oyster => is_possible(oyster, settings)) { fail :damaged_record(at) }
+}
+
+fn is_possible(oyster: Oyster, settings: Settings) -> Bool {
+  oyster.region.area > 0
+    and settings.min_length_mm <= oyster.grade.length_mm <= settings.max_length_mm
+    and oyster.grade.size == grading.size_grade(oyster.grade.length_mm, settings.grade_starts_mm)
+}
