@@ -2,7 +2,7 @@
 
 import ./record { LotProblem, TrayRecord }
 import ./grading { Settings }
-import ./sizes { ShapeCounts }
+import ./sizes { Lengths, ShapeCounts }
 
 // How many regions there are of each kind.
 pub data RegionCounts { graded: Size, clumps: Size, cut: Size, debris: Size }
@@ -11,6 +11,8 @@ pub data RegionCounts { graded: Size, clumps: Size, cut: Size, debris: Size }
 pub data Summary {
   // The graded oysters, with a row for each size grade from 0 up.
   sizes: List<ShapeCounts>,
+  // This is absent if no oyster was graded.
+  lengths: Lengths?,
   regions: RegionCounts,
 }
 
@@ -21,6 +23,7 @@ pub fn summarize(trays: [TrayRecord], settings: Settings) -> Summary fails LotPr
   grades = trays.flat_map(tray => tray.report.graded.map(oyster => oyster.grade))
   Summary {
     sizes: sizes.count_by_grade(grades, settings.grade_starts_mm.size + 1),
+    lengths: sizes.describe(grades.map(grade => grade.length_mm).sorted()),
     regions: RegionCounts {
       graded: grades.size,
       clumps: trays.sum(tray => tray.report.clumps.size),

@@ -46,11 +46,21 @@ fn size_table(summary: Summary) -> List<(Int, Int, Int)> {
   summary.sizes.map(row => (Int(row.round), Int(row.oval), Int(row.long)))
 }
 
+// The shortest, median, mean and longest, and the deviation.
+fn lengths_of(summary: Summary) -> Text {
+  Lengths { shortest_mm, median_mm, mean_mm, longest_mm, deviation_mm } =
+    summary.lengths else return "none"
+  [shortest_mm, median_mm, mean_mm, longest_mm, deviation_mm].map(mm => mm.to_fixed(3)).join(" ")
+}
+
 fn expect_sizes_of_p(summary: Summary) {
+  expect lengths_of(summary) == "10.250 18.250 17.083 22.750 5.169"
   expect size_table(summary) == [(0, 0, 0), (1, 0, 0), (0, 1, 0), (0, 0, 1), (0, 0, 0), (0, 0, 0)]
 }
 
-fn expect_no_sizes(summary: Summary) { expect summary.sizes == List.filled(6, ShapeCounts {}) }
+fn expect_no_sizes(summary: Summary) {
+  expect summary.sizes == List.filled(6, ShapeCounts {}) and summary.lengths is none
+}
 
 test "a record has the labels and the report that grading gives" (seed: u32) {
   picture = Picture.heap(seed)
@@ -78,6 +88,7 @@ test "oysters, a clump and cut shells, in any order" {
 test "a later tray at another scale changes the summary" {
   after = summary_of([tray_p(), tray_x(), tray_p(0.5)])
   expect size_table(after) == [(0, 0, 0), (1, 0, 0), (0, 1, 0), (1, 0, 1), (0, 1, 0), (0, 0, 1)]
+  expect lengths_of(after) == "10.250 21.625 25.625 45.500 11.822"
 }
 
 test "a clump alone" {

@@ -30,6 +30,7 @@ pub fn TrayRecord.check(self, at: Size, settings: Settings) fails LotProblem {
 
 fn is_possible(oyster: Oyster, settings: Settings) -> Bool {
   oyster.region.area > 0
+    and oyster.grade.length_mm > 0.0
     and settings.min_length_mm <= oyster.grade.length_mm <= settings.max_length_mm
     and oyster.grade.size == grading.size_grade(oyster.grade.length_mm, settings.grade_starts_mm)
 }

@@ -1,5 +1,6 @@
 // Works out a lot's size figures from its graded oysters.
 
+import math
 import ./grading { Grade }
 
 // How many oysters of one size grade have each shape.
@@ -17,3 +18,36 @@ pub fn count_by_grade(grades: [Grade], size_count: Size) -> List<ShapeCounts> {
 
   rows
 }
+
+// The spread of the graded oysters' lengths.
+pub data Lengths {
+  shortest_mm: F64,
+  // With an even number of oysters, this is the mean of the middle two.
+  median_mm: F64,
+  mean_mm: F64,
+  longest_mm: F64,
+  // The standard deviation, dividing by the number of oysters.
+  deviation_mm: F64,
+}
+
+// The lengths are finite, above 0 and in rising order.
+pub fn describe(lengths_mm: [F64]) -> Lengths? {
+  (shortest_mm, longest_mm) = (try lengths_mm.first(), try lengths_mm.last())
+  (below, above) = (lengths_mm[(lengths_mm.size - 1) / 2], lengths_mm[lengths_mm.size / 2])
+
+  // Measuring from the shortest gives equal lengths their own mean, and no deviation. In units of
+  // a power of two near the longest, no sum or square overflows.
+  (_, exponent) = longest_mm.frexp()
+  extras = lengths_mm.map(length => (length - shortest_mm).ldexp(-exponent))
+  mean_extra = mean(extras)
+  variance = mean(extras.map(extra => (extra - mean_extra) * (extra - mean_extra)))
+  Lengths {
+    shortest_mm,
+    median_mm: below + (above - below) / 2.0,
+    mean_mm: shortest_mm + mean_extra.ldexp(exponent),
+    longest_mm,
+    deviation_mm: variance.sqrt().ldexp(exponent),
+  }
+}
+
+fn mean(values: [F64]) -> F64 { math.exact_sum(values) / F64(values.size) }
