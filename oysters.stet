@@ -167,8 +167,13 @@ export fn record_tray(
 }
 
 // Sums up the trays, which all have to have been graded with `settings`. The records are only read.
-export fn summarize_lot(trays: [TrayRecord], settings: Settings) -> Summary fails LotProblem {
-  lot.summarize(trays, settings)
+// Clumps and cut regions are counted by the typical area, or with none by the graded oysters' mean.
+export fn summarize_lot(
+  trays: [TrayRecord],
+  settings: Settings,
+  typical_area_mm2: F64? = none,
+) -> Summary fails LotProblem {
+  lot.summarize(trays, settings, typical_area_mm2)
 }
 
 fn Mask.grid(self) -> Grid fails Problem {

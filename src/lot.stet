@@ -1,8 +1,10 @@
 // Sums up a lot from the records of its trays.
 
-import ./record { LotProblem, TrayRecord }
 import ./grading { Settings }
+import ./head_count { HeadCount, count_lot }
+import ./record { LotProblem, TrayRecord }
 import ./sizes { Lengths, ShapeCounts }
+import ./typical
 
 // How many regions there are of each kind.
 pub data RegionCounts { graded: Size, clumps: Size, cut: Size, debris: Size }
@@ -14,12 +16,16 @@ pub data Summary {
   // This is absent if no oyster was graded.
   lengths: Lengths?,
   regions: RegionCounts,
+  // This is absent if no oyster was graded and no typical area was given.
+  head_count: HeadCount?,
 }
 
-pub fn summarize(trays: [TrayRecord], settings: Settings) -> Summary fails LotProblem {
+pub fn summarize(trays: [TrayRecord], settings: Settings, typical_area_mm2: F64?) -> Summary
+    fails LotProblem {
   if settings.fault() is some(setting) { fail :bad_setting(setting) }
   for at, tray in trays { tray.check(at, settings) }
 
+  shell = typical.find(trays, typical_area_mm2)
   grades = trays.flat_map(tray => tray.report.graded.map(oyster => oyster.grade))
   Summary {
     sizes: sizes.count_by_grade(grades, settings.grade_starts_mm.size + 1),
@@ -30,5 +36,6 @@ pub fn summarize(trays: [TrayRecord], settings: Settings) -> Summary fails LotPr
       cut: trays.sum(tray => tray.report.cut.size),
       debris: trays.sum(tray => tray.report.debris.size),
     },
+    head_count: if shell is some(known) { count_lot(trays, known) } else { none },
   }
 }

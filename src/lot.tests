@@ -1,6 +1,7 @@
 // Tests of whole lots, through the library's own calls.
 
 import /oysters { Mask, record_tray, summarize_lot }
+import ./head_count { Estimate, Shells }
 import ./pictures { Oval, Picture }
 
 // Each oval is given by its center, and by how far it reaches along a row and along a column.
@@ -39,7 +40,11 @@ fn tray_e() -> TrayRecord {
   recorded(picture_of(200, 60, ovals), 0.25)
 }
 
-fn summary_of(trays: [TrayRecord]) -> Summary { summarize_lot(trays, Settings {}) }
+fn summary_of(trays: [TrayRecord], typical_area_mm2: F64? = none) -> Summary {
+  summarize_lot(trays, Settings {}, typical_area_mm2)
+}
+
+fn Summary.heads(self) -> read HeadCount { @head_count else panic("there's no head count") }
 
 // Each size grade's round, oval and long oysters.
 fn size_table(summary: Summary) -> List<(Int, Int, Int)> {
@@ -51,6 +56,10 @@ fn lengths_of(summary: Summary) -> Text {
   Lengths { shortest_mm, median_mm, mean_mm, longest_mm, deviation_mm } =
     summary.lengths else return "none"
   [shortest_mm, median_mm, mean_mm, longest_mm, deviation_mm].map(mm => mm.to_fixed(3)).join(" ")
+}
+
+fn typical_of(summary: Summary) -> Text {
+  "{summary.heads().typical_area_mm2.to_fixed(3)} {summary.heads().area_source}"
 }
 
 fn expect_sizes_of_p(summary: Summary) {
@@ -75,6 +84,7 @@ test "one tray of oysters" {
   summary = summary_of([tray_p()])
   expect_sizes_of_p(summary)
   expect summary.regions == RegionCounts { graded: 3, clumps: 0, cut: 0, debris: 0 }
+  expect typical_of(summary) == "117.146 lot_mean" and summary.heads().shells.total == 3
 }
 
 test "oysters, a clump and cut shells, in any order" {
@@ -83,24 +93,67 @@ test "oysters, a clump and cut shells, in any order" {
   summary = summary_of(order.map(at => trays[at]))
   expect_sizes_of_p(summary)
   expect summary.regions == RegionCounts { graded: 3, clumps: 1, cut: 2, debris: 1 }
+  expect typical_of(summary) == "117.146 lot_mean"
+
+  heads = summary.heads()
+  expect heads.trays.map(tray => tray.shells.total) == order.map(at => [3, 2, 1][at])
+  expect heads.trays.flat_map(tray => tray.clumps) == [Estimate { label: 1, shells: 2 }]
+  expect heads.trays.flat_map(tray => tray.cut)
+    == [Estimate { label: 1, shells: 1 }, Estimate { label: 2, shells: 0 }]
+  expect heads.shells == Shells { graded: 3, in_clumps: 2, in_cut: 1, total: 6 }
 }
 
-test "a later tray at another scale changes the summary" {
+test "a clump's area is by its own tray's scale" {
+  expect summary_of([tray_p(), tray_x(0.5)]).heads().shells
+    == Shells { graded: 3, in_clumps: 6, in_cut: 0, total: 9 }
+}
+
+test "a later tray at another scale changes an earlier one's count" {
+  expect summary_of([tray_p(), tray_x()]).heads().shells
+    == Shells { graded: 3, in_clumps: 2, in_cut: 0, total: 5 }
+
   after = summary_of([tray_p(), tray_x(), tray_p(0.5)])
   expect size_table(after) == [(0, 0, 0), (1, 0, 0), (0, 1, 0), (1, 0, 1), (0, 1, 0), (0, 0, 1)]
   expect lengths_of(after) == "10.250 21.625 25.625 45.500 11.822"
+  expect typical_of(after) == "292.865 lot_mean"
+  expect after.heads().shells == Shells { graded: 6, in_clumps: 1, in_cut: 0, total: 7 }
 }
 
 test "a clump alone" {
   summary = summary_of([tray_x()])
   expect_no_sizes(summary)
   expect summary.regions == RegionCounts { graded: 0, clumps: 1, cut: 0, debris: 0 }
+  expect summary.head_count is none
+
+  // It's exactly two and a half of these.
+  given = summary_of([tray_x()], 72.625)
+  expect_no_sizes(given)
+  expect typical_of(given) == "72.625 given" and given.heads().shells.total == 3
+}
+
+test "a clump is at least one shell, and a cut region may be none" {
+  summary = summary_of([tray_p(), tray_x(), tray_e()], 1000.0)
+  expect_sizes_of_p(summary)
+  expect summary.heads().trays[2].cut.map(piece => piece.shells) == [0, 0]
+  expect summary.heads().shells == Shells { graded: 3, in_clumps: 1, in_cut: 0, total: 4 }
 }
 
 test "no trays" {
   summary = summary_of([])
   expect_no_sizes(summary)
   expect summary.regions == RegionCounts { graded: 0, clumps: 0, cut: 0, debris: 0 }
+  expect summary.head_count is none and summary_of([], 100.0).heads().shells.total == 0
+}
+
+test "a bad or tiny typical area is refused, and the lot can still be counted" {
+  trays = [tray_p(), tray_x()]
+  for area in [0.0, -1.0, F64.infinity(), F64.nan()] {
+    expect summary_of(trays, area) fails :bad_typical_area
+    expect summary_of([], area) fails :bad_typical_area
+  }
+
+  expect summary_of(trays, 1e-300) fails :too_many_in_tray(1)
+  expect summary_of(trays).heads().shells.total == 5
 }
 
 test "the size table has the lot's own grades" {
@@ -139,7 +192,7 @@ test "a record with an impossible oyster is refused" {
   var damaged = tray_p()
   edit oyster = damaged.report.graded[1]
   match each(0..4) {
-    0 => oyster.region.area = 0
+    0 => oyster.region.area = each(0, 1 << 32)
     1 => oyster.grade.size = each(0, 6)
     2 => oyster.grade.length_mm = each(F64.nan(), 50.0)
     else => oyster.grade = grading.Grade { ..oyster.grade, length_mm: F64.infinity(), size: 5 }

@@ -1,6 +1,7 @@
 // What the caller keeps of each tray of a lot, and what can be wrong with a lot.
 
 import ./grading { BadSetting, Settings }
+import ./grid { max_pixels }
 import ./report { Oyster, Report }
 
 // All that a lot needs of one tray. It points into nothing that the tray was graded from.
@@ -20,6 +21,14 @@ pub type LotProblem =
   | other_settings(Size)
   // The tray has a graded oyster whose area, length or size grade can't be right.
   | damaged_record(Size)
+  // The typical area that was given isn't a finite number above 0.
+  | bad_typical_area
+  // The mean area of the lot's oysters is too large for a float, and so is that of this tray's.
+  | area_too_large(Size)
+  // The tray's head count is too large for 64 bits. Its scale or the typical area may be wrong.
+  | too_many_in_tray(Size)
+  // Each tray's head count fits, but their sum doesn't.
+  | too_many_in_lot
 
 // The caller holds the records, and may have read them back from its own files.
 pub fn TrayRecord.check(self, at: Size, settings: Settings) fails LotProblem {
@@ -29,7 +38,7 @@ pub fn TrayRecord.check(self, at: Size, settings: Settings) fails LotProblem {
 }
 
 fn is_possible(oyster: Oyster, settings: Settings) -> Bool {
-  oyster.region.area > 0
+  0 < oyster.region.area <= max_pixels
     and oyster.grade.length_mm > 0.0
     and settings.min_length_mm <= oyster.grade.length_mm <= settings.max_length_mm
     and oyster.grade.size == grading.size_grade(oyster.grade.length_mm, settings.grade_starts_mm)
