@@ -1,8 +1,11 @@
 // Tests of whole lots, through the library's own calls.
 
+import random
 import /oysters { Mask, record_tray, summarize_lot }
+import ./grading { Grade, Shape }
 import ./head_count { Estimate, Shells }
 import ./pictures { Oval, Picture }
+import ./report { Oyster, Region, Report }
 
 // Each oval is given by its center, and by how far it reaches along a row and along a column.
 fn picture_of(width: Int, height: Int, ovals: [(F64, F64, F64, F64)]) -> Picture {
@@ -195,8 +198,165 @@ test "a record with an impossible oyster is refused" {
     0 => oyster.region.area = each(0, 1 << 32)
     1 => oyster.grade.size = each(0, 6)
     2 => oyster.grade.length_mm = each(F64.nan(), 50.0)
-    else => oyster.grade = grading.Grade { ..oyster.grade, length_mm: F64.infinity(), size: 5 }
+    else => oyster.grade = Grade { ..oyster.grade, length_mm: F64.infinity(), size: 5 }
   }
 
   expect summary_of([tray_x(), damaged]) fails :damaged_record(1)
+}
+
+// A record with regions of these many pixels. An oyster's length and shape follow from its area.
+fn made_up(
+  mm_per_pixel: F64,
+  graded: [Int] = [],
+  clumps: [Int] = [],
+  cut: [Int] = [],
+  debris: [Int] = [],
+) -> TrayRecord {
+  var report = Report {}
+  for kind, areas in [graded, clumps, cut, debris] {
+    for area in areas {
+      report.label_count += 1
+      region = Region { label: u32(report.label_count), area, center_x: 0.0, center_y: 0.0 }
+      match kind {
+        0 => report.graded.push(Oyster { region, grade: made_up_grade(area) })
+        1 => report.clumps.push(region)
+        2 => report.cut.push(region)
+        else => report.debris.push(region)
+      }
+    }
+  }
+
+  TrayRecord { report, mm_per_pixel, settings: Settings {}.numbers() }
+}
+
+fn made_up_grade(area: Int) -> Grade {
+  length_mm = 4.0 + F64(area * 37 % 760) / 10.1
+  size = [10.0, 15.0, 20.0, 30.0, 45.0].count(start => start <= length_mm)
+  Grade { length_mm, width_mm: 3.0, size, shape: Shape.all[area % 3] }
+}
+
+test "half a shell rounds up, at any scale" {
+  tray = made_up(F64(each(1..100)) / 100.0, graded: [99, 101], clumps: [249, 250], cut: [49, 50])
+  counts = copy summary_of([tray]).heads().trays[0]
+  expect (counts.clumps + counts.cut).map(estimate => estimate.shells) == [2, 3, 0, 1]
+}
+
+// The float nearest to 0.3 is a little less, and the one nearest to 0.1 a little more.
+test "scales and areas are the decimals that were written" {
+  expect summary_of([made_up(0.3, clumps: [249, 250])], 9.0).heads().shells.total == 2 + 3
+  expect summary_of([made_up(0.5, cut: [1])], 0.1).heads().shells.total == 3
+}
+
+test "a count is given up to the most that 64 bits hold" {
+  // Each pixel is 10^9 shells, and the limit is a little over 9.223 * 10^18.
+  (third, rest) = (3_074_457_345, 3_074_457_346)
+  full = made_up(1.0, clumps: [third, third], cut: [rest])
+  expect summary_of([full], 1e-9).heads().shells.total == 9_223_372_036_000_000_000
+  expect summary_of([full, made_up(1.0, cut: [1])], 1e-9) fails :too_many_in_lot
+
+  over = made_up(1.0, clumps: [third, rest], cut: [rest])
+  expect summary_of([full, over, over], 1e-9) fails :too_many_in_tray(1)
+}
+
+test "a tray with an absurd scale is named" {
+  expect summary_of([tray_p(), tray_x(1e200)]) fails :too_many_in_tray(1)
+
+  settings = Settings { max_length_mm: F64.max_value() }
+  trays = [tray_p(0.25, settings), tray_p(1e200, settings)]
+  expect summarize_lot(trays, settings) fails :area_too_large(1)
+  expect summarize_lot(trays, settings, 100.0).heads().shells.total == 6
+}
+
+test "areas that are too small for a float are still counted" {
+  summary = summary_of([made_up(5e-324, graded: [100], clumps: [300])])
+  expect summary.heads().typical_area_mm2 == 0.0 and summary.heads().shells.total == 4
+}
+
+test "what the library records is never called damaged, whatever the scale" (
+  seed: u32,
+  scale: F64,
+) {
+  settings = Settings { min_length_mm: 0.0, max_length_mm: F64.max_value() }
+  if 0.0 < scale < F64.infinity() {
+    record = recorded(Picture.heap(seed).with_glints(seed), scale, settings)
+    summary = summarize_lot([record], settings, F64.max_value()) catch :too_many_in_tray(0) {
+      return
+    }
+
+    expect summary.regions.graded == record.report.graded.size
+  }
+}
+
+// Its scales are whole hundredths of a millimeter. Small areas and few scales make halves common.
+fn drawn_lot(seed: u32) -> List<TrayRecord> {
+  var rng = random.new(seed)
+  (most_pixels, scale_count) = ([4, 40, 5000][rng.below(3)], 1 + rng.below(7))
+  List.filled_by(rng.below(7), _ => {
+    areas = List.filled_by(4, _ => List.filled_by(rng.below(5), _ => 1 + rng.below(most_pixels)))
+    scale = [0.3, 0.6, 0.1, 0.07, 0.25, 0.33, 1.1][rng.below(scale_count)]
+    made_up(scale, areas[0], areas[1], areas[2], areas[3])
+  })
+}
+
+// In ten-thousandths of a square millimeter.
+fn plain_area(region: Region, tray: TrayRecord) -> Int {
+  hundredths = (tray.mm_per_pixel * 100.0).round().to_int() else panic("too large")
+  region.area * hundredths * hundredths
+}
+
+test "a lot's figures are those of a plain model" (seed: u32, given_tenths: u8?) {
+  trays = drawn_lot(seed)
+  tenths = given_tenths.map(drawn => 1 + Int(drawn))
+  summary = summary_of(trays, tenths.map(area => F64(area) / 10.0))
+
+  graded = trays.flat_map(tray => tray.report.graded.map(oyster => oyster.grade))
+  for size, (round, oval, long) in size_table(summary) {
+    expect [round, oval, long]
+      == Shape.all.map(shape => graded.count(grade => grade.size == size and grade.shape == shape))
+  }
+
+  expect summary.lengths == sizes.describe(graded.map(grade => grade.length_mm).sorted())
+  expect (summary.head_count is none) == (graded.is_empty() and tenths is none)
+  heads = summary.head_count else return
+
+  // `count` typical shells have an area of `total`.
+  (total, count) = if tenths is some(area) {
+    (area * 1000, 1)
+  } else {
+    (trays.sum(tray => tray.report.graded.sum(one => plain_area(one.region, tray))), graded.size)
+  }
+
+  expect heads.typical_area_mm2 == F64(total) / F64(count * 10_000)
+  expect heads.trays.size == trays.size
+  for at, tray in trays {
+    shells = [tray.report.clumps, tray.report.cut].map(regions => {
+      regions.map(region => (2 * plain_area(region, tray) * count + total) / (2 * total))
+    })
+
+    (in_clumps, in_cut, found) = (shells[0].map(n => max(n, 1)), shells[1], heads.trays[at])
+    expect found.clumps.map(clump => clump.shells) == in_clumps
+    expect found.cut.map(piece => piece.shells) == in_cut
+    expect found.shells.total == tray.report.graded.size + in_clumps.sum() + in_cut.sum()
+  }
+
+  expect heads.shells.total == heads.trays.sum(tray => tray.shells.total)
+}
+
+test "the order of the trays changes no figure, even in its last digit" (seed: u32, order: u32) {
+  trays = drawn_lot(seed)
+  var places = List.filled_by(trays.size, at => at), rng = random.new(order)
+  rng.shuffle(edit places)
+
+  var expected = summary_of(trays)
+  if edit expected.head_count is some(heads) { heads.trays = places.map(at => heads.trays[at]) }
+  expect summary_of(places.map(at => trays[at])) == expected
+}
+
+test "clumps, cut shells and debris move no size figure" (seed: u32) {
+  trays = drawn_lot(seed)
+  graded_only =
+    trays.map(tray => TrayRecord { ..tray, report: Report { graded: tray.report.graded } })
+  (whole, bare) = (summary_of(trays + [tray_x(), tray_e()]), summary_of(graded_only))
+  expect whole.sizes == bare.sizes and whole.lengths == bare.lengths
+  expect whole.head_count?.typical_area_mm2 == bare.head_count?.typical_area_mm2
 }
