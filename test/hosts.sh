@@ -25,6 +25,9 @@ $out/test_api
 compile test_accuracy
 $out/test_accuracy
 
+compile test_large_lot
+$out/test_large_lot
+
 compile grade_tray
 printf 'P5\n# A comment\n7 3\n255\n......x.xxx..........' | tr . '\000' > $out/small.pgm
 $out/grade_tray $out/small.pgm 4 > $out/small.txt

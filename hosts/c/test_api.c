@@ -88,8 +88,83 @@ static void test_memory(void) {
   assert(roomy.size == 0);
 }
 
+static oysters_TrayRecord record(double scale, oysters_Settings settings) {
+  uint32_t labels[SIZE];
+  oysters_TrayRecordOrProblem result =
+      oysters_record_tray(&mask, scale, &settings, (oysters_MutableU32Slice){labels, SIZE});
+  assert(result.kind == oysters_TrayRecordOrProblem_ok);
+  return result.ok;
+}
+
+static oysters_SummaryOrLotProblem summarize(const oysters_TrayRecord *trays, size_t count,
+                                             oysters_Settings settings) {
+  return oysters_summarize_lot((oysters_TrayRecordSlice){trays, count}, &settings, (oysters_F64OrNone){0});
+}
+
+// The drawing at 2 mm a pixel, and at 4.
+static oysters_TrayRecord lot[2];
+
+static void test_summary(void) {
+  oysters_SummaryOrLotProblem result = summarize(lot, 2, oysters_default_settings());
+  assert(result.kind == oysters_SummaryOrLotProblem_ok);
+
+  // At the larger scale, the speck is long enough to be an oyster.
+  oysters_Summary *summary = &result.ok;
+  assert(summary->regions.graded == 5 && summary->regions.debris == 1);
+  assert(summary->sizes.size == 6 && summary->sizes.data[1].oval == 1);
+  assert(summary->lengths.is_some && summary->lengths.value.shortest_mm == 4);
+
+  oysters_HeadCount heads = summary->head_count.value;
+  assert(summary->head_count.is_some && heads.area_source == oysters_AreaSource_lot_mean);
+  assert(heads.typical_area_mm2 == (40 * 4 + 41 * 16) / 5.0);
+  assert(heads.trays.data[1].clumps.data[0].label == 2 && heads.trays.data[1].clumps.data[0].shells == 4);
+  assert(heads.shells.in_clumps == 5 && heads.shells.in_cut == 0 && heads.shells.total == 10);
+  oysters_drop_Summary(summary);
+}
+
+// A record has its own copy of the settings, so it notices when the caller's array is changed.
+static void test_settings_that_change_within_a_lot(void) {
+  double starts[] = {6, 8, 12};
+  oysters_Settings settings = oysters_default_settings();
+  settings.grade_starts_mm = (oysters_F64Slice){starts, 3};
+
+  oysters_TrayRecord trays[2] = {record(2, settings)};
+  starts[0] = 7;
+  trays[1] = record(2, settings);
+  oysters_SummaryOrLotProblem result = summarize(trays, 2, settings);
+  assert(result.kind == oysters_SummaryOrLotProblem_failed);
+  assert(result.failed.kind == oysters_LotProblem_other_settings && result.failed.other_settings == 0);
+
+  result = summarize(trays + 1, 1, settings);
+  assert(result.kind == oysters_SummaryOrLotProblem_ok && result.ok.regions.graded == 2);
+  oysters_drop_Summary(&result.ok);
+  for (int i = 0; i < 2; i++) oysters_drop_TrayRecord(&trays[i]);
+}
+
+// However early a summary runs out of memory, the records can be summed up again.
+static void test_memory_of_a_summary(void) {
+  static oysters_SummaryOrLotProblem result;
+  static oysters_Heap heap;
+  static size_t limit;
+  for (limit = 100;; limit += 100) {
+    heap = (oysters_Heap){.limit = limit};
+    int status = oysters_TRY(&heap, result = summarize(lot, 2, oysters_default_settings()));
+    if (status == oysters_RETURNED) break;
+    assert(status == oysters_OUT_OF_MEMORY);
+    test_summary();
+  }
+
+  assert(oysters_TRY(&heap, oysters_drop_Summary(&result.ok)) == oysters_RETURNED);
+  assert(limit > 100 && heap.size == 0);
+}
+
+// The threads all read the same records.
 static void *grade_many_times(void *unused) {
-  for (int i = 0; i < 500; i++) test_labels_and_report();
+  for (int i = 0; i < 500; i++) {
+    test_labels_and_report();
+    test_summary();
+  }
+
   return unused;
 }
 
@@ -107,5 +182,11 @@ int main(void) {
   test_the_farms_own_grades();
   test_refusals();
   test_memory();
+
+  for (int i = 0; i < 2; i++) lot[i] = record(2 + 2 * i, oysters_default_settings());
+  test_summary();
+  test_settings_that_change_within_a_lot();
+  test_memory_of_a_summary();
   test_threads();
+  for (int i = 0; i < 2; i++) oysters_drop_TrayRecord(&lot[i]);
 }
