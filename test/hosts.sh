@@ -60,3 +60,74 @@ refuses "the mask is cut short" $out/short.pgm 1
 refuses "the mask isn't a binary PGM" SPEC.md 1
 refuses "the scale isn't a number" $out/small.pgm 0,2
 refuses "the scale has to be finite and above 0" $out/small.pgm 0
+
+# Draws a mask from its width and height, and then each oval's x, y, a and b.
+ovals() {
+  printf 'P5 %d %d 255\n' "$1" "$2"
+  echo "$@" | awk '{
+    for (y = 0; y < $2; y++) for (x = 0; x < $1; x++) {
+      pixel = "."
+      for (i = 3; i < NF; i += 4) {
+        if (((x - $i) / $(i + 2)) ^ 2 + ((y - $(i + 1)) / $(i + 3)) ^ 2 <= 1) pixel = "x"
+      }
+      printf "%s", pixel
+    }
+  }' | tr . '\000'
+}
+
+p=$out/p.pgm x=$out/x.pgm e=$out/e.pgm
+ovals 300 60  50 30 36 20  150 30 20 20  240 30 45 15 > $p
+ovals 120 120  60 60 40 15  60 60 15 40 > $x
+ovals 200 60  30 30 40 20  225 30 40 20  120 30 3 3 > $e
+
+$out/grade_tray --lot $p 0.25 $x 0.25 $e 0.25 > $out/lot.txt
+diff - $out/lot.txt <<END
+size    round     oval     long
+   0        0        0        0
+   1        1        0        0
+   2        0        1        0
+   3        0        0        1
+   4        0        0        0
+   5        0        0        0
+lengths in mm: shortest 10.250, median 18.250, mean 17.083, longest 22.750, deviation 5.169
+regions: 3 graded, 1 clumps, 2 cut, 1 debris
+typical shell: 117.146 mm2, the mean of the lot's graded oysters
+head count, with ~ before each estimate:
+tray 1 ($p): 3 graded + 0 in clumps + 0 cut = 3
+tray 2 ($x): 0 graded + ~2 in clumps + 0 cut = ~2
+  clump, label 1: ~2
+tray 3 ($e): 0 graded + 0 in clumps + ~1 cut = ~1
+  cut, label 1: ~1
+  cut, label 2: ~0
+lot: 3 graded + ~2 in clumps + ~1 cut = ~6
+END
+
+# Runs the caller on a lot, whose summary has to have this line.
+lot_says() {
+  line=$1
+  shift
+  $out/grade_tray --lot "$@" > $out/lot.txt
+  grep -qxF "$line" $out/lot.txt || { echo "no line $line in"; cat $out/lot.txt; exit 1; }
+}
+
+lot_says "lot: 3 graded + ~6 in clumps + 0 cut = ~9" $p 0.25 $x 0.5
+lot_says "lengths: none, since no oyster was graded" $x 0.25
+lot_says "head count: none, since no oyster was graded and no typical area was given" $x 0.25
+lot_says "typical shell: 72.625 mm2, as given" --typical-area 72.625 $x 0.25
+lot_says "lot: 0 graded + ~3 in clumps + 0 cut = ~3" --typical-area 72.625 $x 0.25
+lot_says "lot: 0 graded + 0 in clumps + 0 cut = 0" --typical-area 100
+
+# This oyster is 9.9999 mm long, and so still in grade 0.
+lot_says "lengths in mm: shortest 9.999, median 9.999, mean 9.999, longest 9.999, deviation 0.000" \
+  $out/small.pgm 3.3333
+
+for area in 0 -1 inf nan; do
+  refuses "the typical area has to be finite and above 0" --lot --typical-area $area $p 0.25 $x 0.25
+done
+
+refuses "the typical area isn't a number" --lot --typical-area 1,5 $p 0.25
+refuses "tray 2 ($x): the head count is too large to give, so check the scale and the typical area" \
+  --lot --typical-area 1e-300 $p 0.25 $x 0.25
+refuses "the lot's head count is too large to give" --lot --typical-area 3e-17 $x 0.25 $x 0.25
+refuses "tray 2 ($x): the scale has to be finite and above 0" --lot $p 0.25 $x 0
+refuses "tray 1 ($out/short.pgm): the mask is cut short" --lot $out/short.pgm 1 $p 0.25

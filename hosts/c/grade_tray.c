@@ -1,4 +1,5 @@
 // A small caller. It reads a silhouette, prints the report, and can draw what was found.
+// With --lot, it reads several and prints their summary.
 #include "oysters.h"
 
 #include <ctype.h>
@@ -6,9 +7,19 @@
 #include <math.h>
 #include <stdio.h>
 #include <stdlib.h>
+#include <string.h>
+
+static const char usage[] = "usage: grade_tray MASK.pgm MM_PER_PIXEL [PICTURE.ppm]\n"
+                            "   or: grade_tray --lot [--typical-area MM2] [MASK.pgm MM_PER_PIXEL]...";
+
+// The tray of a lot that any message is about, which counts from 1, or else 0.
+static size_t tray_number;
+static const char *tray_path;
 
 static _Noreturn void die(const char *message) {
-  fprintf(stderr, "grade_tray: %s\n", message);
+  fputs("grade_tray: ", stderr);
+  if (tray_number) fprintf(stderr, "tray %zu (%s): ", tray_number, tray_path);
+  fprintf(stderr, "%s\n", message);
   exit(1);
 }
 
@@ -109,23 +120,161 @@ static void draw(const char *path, oysters_Mask mask, const uint32_t *labels,
   free(palette);
 }
 
-int main(int argc, char **argv) {
-  if (argc < 3 || argc > 4) die("usage: grade_tray MASK.pgm MM_PER_PIXEL [PICTURE.ppm]");
-
+static double parse_number(const char *text, const char *complaint) {
   char *rest;
-  double mm_per_pixel = strtod(argv[2], &rest);
-  if (*rest) die("the scale isn't a number");
+  double number = strtod(text, &rest);
+  if (*rest) die(complaint);
+  return number;
+}
 
+static _Noreturn void refuse_tray(oysters_Problem problem) {
+  bool is_scale = problem.kind == oysters_Problem_bad_scale;
+  die(is_scale ? "the scale has to be finite and above 0" : "the mask is too large");
+}
+
+// `trays` has each tray's path, and then its scale.
+static void name_tray(char **trays, size_t at) {
+  tray_number = at + 1;
+  tray_path = trays[2 * at];
+}
+
+// Only the record outlives this call.
+static oysters_TrayRecord record_tray(char **trays, size_t at, const oysters_Settings *settings) {
+  name_tray(trays, at);
+  double mm_per_pixel = parse_number(trays[2 * at + 1], "the scale isn't a number");
+  oysters_Mask mask = read_mask(trays[2 * at]);
+  oysters_MutableU32Slice labels = {allocate(mask.pixels.size, sizeof(uint32_t)), mask.pixels.size};
+
+  oysters_TrayRecordOrProblem result = oysters_record_tray(&mask, mm_per_pixel, settings, labels);
+  if (result.kind == oysters_TrayRecordOrProblem_failed) refuse_tray(result.failed);
+
+  free(labels.data);
+  free((void *)mask.pixels.data);
+  tray_number = 0;
+  return result.ok;
+}
+
+static oysters_Summary summarize(char **trays, oysters_TrayRecordSlice records,
+                                 const oysters_Settings *settings, oysters_F64OrNone typical_area) {
+  oysters_SummaryOrLotProblem result = oysters_summarize_lot(records, settings, typical_area);
+  if (result.kind == oysters_SummaryOrLotProblem_ok) return result.ok;
+
+  switch (result.failed.kind) {
+  case oysters_LotProblem_bad_typical_area:
+    die("the typical area has to be finite and above 0");
+  case oysters_LotProblem_too_many_in_tray:
+    name_tray(trays, result.failed.too_many_in_tray);
+    die("the head count is too large to give, so check the scale and the typical area");
+  case oysters_LotProblem_too_many_in_lot:
+    die("the lot's head count is too large to give");
+  default:  // The other refusals can't come of fresh records and the default settings.
+    die("the library refused the lot");
+  }
+}
+
+// As in the report, lengths are rounded down so that they stay in their size grades.
+static double down_to_thousandth(double mm) { return floor(mm * 1000) / 1000; }
+
+static void print_sizes(const oysters_Summary *summary) {
+  puts("size    round     oval     long");
+  for (size_t size = 0; size < summary->sizes.size; size++) {
+    oysters_ShapeCounts row = summary->sizes.data[size];
+    printf("%4zu %8" PRId64 " %8" PRId64 " %8" PRId64 "\n", size, row.round, row.oval, row.long_);
+  }
+
+  if (!summary->lengths.is_some) {
+    puts("lengths: none, since no oyster was graded");
+    return;
+  }
+
+  oysters_Lengths lengths = summary->lengths.value;
+  printf("lengths in mm: shortest %.3f, median %.3f, mean %.3f, longest %.3f, deviation %.3f\n",
+         down_to_thousandth(lengths.shortest_mm), down_to_thousandth(lengths.median_mm),
+         down_to_thousandth(lengths.mean_mm), down_to_thousandth(lengths.longest_mm),
+         lengths.deviation_mm);
+}
+
+static void print_estimates(const char *kind, oysters_EstimateList estimates) {
+  for (size_t i = 0; i < estimates.size; i++) {
+    printf("  %s, label %" PRIu32 ": ~%" PRId64 "\n", kind, estimates.data[i].label, estimates.data[i].shells);
+  }
+}
+
+// A figure is an estimate if any region that it covers is, even one that counts as none.
+static void print_shells(oysters_Shells shells, bool has_clumps, bool has_cut) {
+  printf("%" PRId64 " graded + %s%" PRId64 " in clumps + %s%" PRId64 " cut = %s%" PRId64 "\n",
+         shells.graded, has_clumps ? "~" : "", shells.in_clumps, has_cut ? "~" : "", shells.in_cut,
+         has_clumps || has_cut ? "~" : "", shells.total);
+}
+
+static void print_summary(char **trays, const oysters_Summary *summary) {
+  print_sizes(summary);
+  oysters_RegionCounts regions = summary->regions;
+  printf("regions: %" PRId64 " graded, %" PRId64 " clumps, %" PRId64 " cut, %" PRId64 " debris\n",
+         regions.graded, regions.clumps, regions.cut, regions.debris);
+  if (!summary->head_count.is_some) {
+    puts("head count: none, since no oyster was graded and no typical area was given");
+    return;
+  }
+
+  oysters_HeadCount heads = summary->head_count.value;
+  printf("typical shell: %g mm2, %s\n", heads.typical_area_mm2,
+         heads.area_source == oysters_AreaSource_given ? "as given" : "the mean of the lot's graded oysters");
+  puts("head count, with ~ before each estimate:");
+  for (size_t at = 0; at < heads.trays.size; at++) {
+    oysters_TrayCount tray = heads.trays.data[at];
+    printf("tray %zu (%s): ", at + 1, trays[2 * at]);
+    print_shells(tray.shells, tray.clumps.size, tray.cut.size);
+    print_estimates("clump", tray.clumps);
+    print_estimates("cut", tray.cut);
+  }
+
+  fputs("lot: ", stdout);
+  print_shells(heads.shells, regions.clumps, regions.cut);
+}
+
+static void count_lot(int arg_count, char **args) {
+  oysters_F64OrNone typical_area = {0};
+  if (arg_count % 2) die(usage);
+  if (arg_count && !strcmp(args[0], "--typical-area")) {
+    typical_area = (oysters_F64OrNone){true, parse_number(args[1], "the typical area isn't a number")};
+    arg_count -= 2;
+    args += 2;
+  }
+
+  // Summing up no trays refuses a bad area before any time is spent on grading.
+  oysters_Settings settings = oysters_default_settings();
+  size_t count = arg_count / 2;
+  oysters_TrayRecord *records = allocate(count + 1, sizeof *records);
+  oysters_Summary summary = summarize(args, (oysters_TrayRecordSlice){records, 0}, &settings, typical_area);
+  oysters_drop_Summary(&summary);
+
+  for (size_t at = 0; at < count; at++) records[at] = record_tray(args, at, &settings);
+  summary = summarize(args, (oysters_TrayRecordSlice){records, count}, &settings, typical_area);
+  print_summary(args, &summary);
+  if (fflush(stdout) || ferror(stdout)) die("can't write the summary");
+
+  oysters_drop_Summary(&summary);
+  for (size_t at = 0; at < count; at++) oysters_drop_TrayRecord(&records[at]);
+  free(records);
+}
+
+int main(int argc, char **argv) {
+  if (argc > 1 && !strcmp(argv[1], "--lot")) {
+    count_lot(argc - 2, argv + 2);
+    return 0;
+  }
+
+  if (argc < 3 || argc > 4) die(usage);
+
+  double mm_per_pixel = parse_number(argv[2], "the scale isn't a number");
   oysters_Mask mask = read_mask(argv[1]);
   oysters_Settings settings = oysters_default_settings();
   size_t size = mask.pixels.size;
   oysters_MutableU32Slice labels = {allocate(size, sizeof(uint32_t)), size};
 
   oysters_ReportOrProblem result = oysters_grade_tray(&mask, mm_per_pixel, &settings, labels);
-  if (result.kind == oysters_ReportOrProblem_failed) {
-    bool is_scale = result.failed.kind == oysters_Problem_bad_scale;
-    die(is_scale ? "the scale has to be finite and above 0" : "the mask is too large");
-  }
+  if (result.kind == oysters_ReportOrProblem_failed) refuse_tray(result.failed);
 
   print_report(&result.ok);
   if (fflush(stdout) || ferror(stdout)) die("can't write the report");
