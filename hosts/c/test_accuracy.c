@@ -16,6 +16,8 @@ typedef struct {
   int fragments;    // Rows that hold most of no shell.
   int cut;          // Shells that really reach the picture's edge, and were graded.
   int most_joined;  // The most shells that one region holds.
+  // The head count, as a part of the tray's shells, by its graded oysters' mean area and by the true mean.
+  double heads, heads_by_true_area;
 } Score;
 
 // Finds the label that has most of each shell's pixels, by Boyer and Moore's majority vote.
@@ -76,6 +78,39 @@ static Score compare(const FakeTray *tray, TrayRecipe recipe, const uint32_t *la
   return score;
 }
 
+// The mean area in pixels of the shells that are wholly in the picture, with what's hidden of them.
+static double true_mean_area(const FakeTray *tray, TrayRecipe recipe) {
+  double total = 0, count = 0;
+  for (int shell = 1; shell <= tray->shell_count; shell++) {
+    assert(tray->areas[shell] > 0);
+    if (reaches_edge(tray, recipe, shell)) continue;
+    total += tray->areas[shell];
+    count++;
+  }
+
+  return total / count;
+}
+
+// Counts the tray as a lot of its own.
+static double count_heads(const oysters_TrayRecord *record, int true_count, oysters_F64OrNone typical_area) {
+  oysters_Settings settings = oysters_default_settings();
+  oysters_SummaryOrLotProblem result =
+      oysters_summarize_lot((oysters_TrayRecordSlice){record, 1}, &settings, typical_area);
+  assert(result.kind == oysters_SummaryOrLotProblem_ok && result.ok.head_count.is_some);
+
+  oysters_HeadCount heads = result.ok.head_count.value;
+  double share = (double)heads.shells.total / true_count;
+  printf("  by a shell of %.1f mm2: %d graded, %d in clumps and %d cut make %d of %d, %+.1f%%\n",
+         heads.typical_area_mm2, (int)heads.shells.graded, (int)heads.shells.in_clumps,
+         (int)heads.shells.in_cut, (int)heads.shells.total, true_count, 100 * (share - 1));
+  oysters_drop_Summary(&result.ok);
+  return share;
+}
+
+static bool counts_within(Score score, double error, double error_by_true_area) {
+  return fabs(score.heads - 1) <= error && fabs(score.heads_by_true_area - 1) <= error_by_true_area;
+}
+
 static Score try_tray(const char *name, TrayRecipe recipe) {
   FakeTray tray = make_fake_tray(recipe);
   size_t size = (size_t)recipe.width * recipe.height;
@@ -86,19 +121,23 @@ static Score try_tray(const char *name, TrayRecipe recipe) {
   double scale = 22 / recipe.mean_length;
 
   clock_t start = clock();
-  oysters_ReportOrProblem result = oysters_grade_tray(&mask, scale, &settings, labels);
+  oysters_TrayRecordOrProblem result = oysters_record_tray(&mask, scale, &settings, labels);
   double seconds = (double)(clock() - start) / CLOCKS_PER_SEC;
-  assert(result.kind == oysters_ReportOrProblem_ok);
+  assert(result.kind == oysters_TrayRecordOrProblem_ok);
 
   uint32_t *label_of = main_labels(&tray, labels.data, size);
-  Score score = compare(&tray, recipe, label_of, &result.ok, scale);
+  Score score = compare(&tray, recipe, label_of, &result.ok.report, scale);
   printf("%s: %d of %d graded alone, %d mismeasured, %d clumps and %d fragments graded, "
          "at most %d in a region, %.2f s\n", name, score.alone, score.inside, score.mismeasured,
          score.clumps, score.fragments, score.most_joined, seconds);
+
+  oysters_F64OrNone true_area = {true, true_mean_area(&tray, recipe) * scale * scale};
+  score.heads = count_heads(&result.ok, tray.shell_count, (oysters_F64OrNone){0});
+  score.heads_by_true_area = count_heads(&result.ok, tray.shell_count, true_area);
   fflush(stdout);
 
   free(label_of);
-  oysters_drop_Report(&result.ok);
+  oysters_drop_TrayRecord(&result.ok);
   free(labels.data);
   free_fake_tray(tray);
   return score;
@@ -122,27 +161,32 @@ int main(void) {
   assert(touching.clumps == 0 && touching.fragments == 0 && touching.cut == 0);
   assert(touching.inside >= 700 && touching.alone >= 0.98 * touching.inside);
   assert(touching.mismeasured <= 0.01 * touching.alone);
+  assert(counts_within(touching, 0.01, 0.01));
 
   // On harder trays, more shells are left in clumps, and a hidden tip makes a shell look short.
   Score overlapping = try_tray("overlapping", busy_tray(90, 0.1));
   assert(overlapping.clumps == 0 && overlapping.fragments == 0 && overlapping.cut == 0);
   assert(overlapping.inside >= 700 && overlapping.alone >= 0.75 * overlapping.inside);
   assert(overlapping.mismeasured <= 0.15 * overlapping.alone);
+  assert(counts_within(overlapping, 0.01, 0.015));
 
   Score coarse = try_tray("coarse", busy_tray(25, 0.02));
   assert(coarse.clumps == 0 && coarse.fragments == 0 && coarse.cut == 0);
   assert(coarse.inside >= 700 && coarse.alone >= 0.8 * coarse.inside);
   assert(coarse.mismeasured <= 0.03 * coarse.alone);
+  assert(counts_within(coarse, 0.025, 0.025));
 
   // On a jammed tray each clump has shells leaning on it, and it mustn't spread through them.
   Score jammed = try_tray("jammed", jammed_tray(50, 0.02));
   assert(jammed.clumps == 0 && jammed.fragments == 0 && jammed.cut == 0);
   assert(jammed.inside >= 700 && jammed.alone >= 0.8 * jammed.inside);
   assert(jammed.mismeasured <= 0.03 * jammed.alone && jammed.most_joined <= 8);
+  assert(counts_within(jammed, 0.045, 0.045));
 
   // Between small shells many gaps are pinholes, and are filled.
   Score small = try_tray("jammed and coarse", jammed_tray(25, 0.02));
   assert(small.clumps == 0 && small.fragments == 0 && small.cut == 0);
   assert(small.inside >= 700 && small.alone >= 0.4 * small.inside);
   assert(small.mismeasured <= 0.03 * small.alone && small.most_joined <= 16);
+  assert(counts_within(small, 0.085, 0.055));
 }
