@@ -2,15 +2,16 @@
 // Sums up a lot that fills many trays.
 
 import ./src/depth
-import ./src/grading { BadSetting, Settings, falls_in }
+import ./src/grading { BadSetting, Settings, Shape, falls_in }
 import ./src/grid { Grid, max_pixels }
 import ./src/lot { Summary }
 import ./src/necks
 import ./src/numbering { divides_like, is_in_row_order }
 import ./src/outline
 import ./src/pinholes
-import ./src/record { LotProblem, TrayRecord }
+import ./src/record { LotProblem, TrayRecord, graded_in }
 import ./src/report { Report, survey }
+import ./src/sizes
 import ./src/tally { area_of, reaches_edge }
 import ./src/watershed { covers }
 
@@ -162,6 +163,12 @@ export fn record_tray(
   settings: Settings,
   edit labels: [u32],
 ) -> TrayRecord fails Problem {
+  claim if succeeds {
+    result.mm_per_pixel == mm_per_pixel and result.settings == settings.numbers()
+  }
+
+  claim if fails { labels == old labels }
+
   report = grade_tray(mask, mm_per_pixel, settings, edit labels)
   TrayRecord { report, mm_per_pixel, settings: settings.numbers() }
 }
@@ -173,6 +180,46 @@ export fn summarize_lot(
   settings: Settings,
   typical_area_mm2: F64? = none,
 ) -> Summary fails LotProblem {
+  // No tray gets in with other settings, a bad scale or an impossible oyster.
+  claim if succeeds {
+    settings.are_sound() and every tray in trays { tray.belongs(settings) }
+  }
+
+  // A refusal names what really is wrong.
+  claim if fails :bad_setting(setting) { not settings.is_sound(setting) }
+  claim if fails :bad_scale(at) { at < trays.size and not trays[at].has_good_scale() }
+  claim if fails :other_settings(at) {
+    at < trays.size and trays[at].settings != settings.numbers()
+  }
+
+  claim if fails :damaged_record(at) { at < trays.size and not trays[at].is_intact(settings) }
+
+  // The size table has a place for each size grade and shape, which counts graded oysters alone.
+  claim if succeeds {
+    result.sizes.size == settings.grade_starts_mm.size + 1 and every size, row in result.sizes {
+      every shape: Shape {
+        row.of(shape)
+          == graded_in(trays).count(grade => grade.size == size and grade.shape == shape)
+      }
+    }
+  }
+
+  // There are lengths exactly when an oyster was graded, and they come from those oysters alone.
+  claim if succeeds { (result.lengths is none) == (graded_in(trays).size == 0) }
+  claim if succeeds {
+    identical(
+      result.lengths,
+      sizes.describe(graded_in(trays).map(grade => grade.length_mm).sorted()),
+    )
+  }
+
+  claim if succeeds {
+    result.regions.graded == trays.sum(tray => tray.report.graded.size)
+      and result.regions.clumps == trays.sum(tray => tray.report.clumps.size)
+      and result.regions.cut == trays.sum(tray => tray.report.cut.size)
+      and result.regions.debris == trays.sum(tray => tray.report.debris.size)
+  }
+
   lot.summarize(trays, settings, typical_area_mm2)
 }
 

@@ -81,6 +81,10 @@ pub fn Settings.numbers(self) -> List<F64> {
   limits + @grade_starts_mm
 }
 
+pub proof fn equal_numbers_mean_equal_settings(a: Settings, b: Settings) {
+  claim (a.numbers() == b.numbers()) == (a == b)
+}
+
 pub spec fn Settings.rules_out(self, length_mm: F64) -> Bool {
   length_mm < @min_length_mm or length_mm > @max_length_mm
 }

@@ -1,6 +1,6 @@
 // What the caller keeps of each tray of a lot, and what can be wrong with a lot.
 
-import ./grading { BadSetting, Settings }
+import ./grading { BadSetting, Grade, Settings, falls_in }
 import ./grid { max_pixels }
 import ./report { Oyster, Report }
 
@@ -10,6 +10,11 @@ pub data TrayRecord {
   mm_per_pixel: F64,
   // The numbers in the settings that it was graded with. They're only for comparing.
   settings: List<F64>,
+}
+
+// The grades of all the trays' graded oysters.
+pub spec fn graded_in(trays: [TrayRecord]) -> [Grade] {
+  trays.flat_map(tray => tray.report.graded.map(oyster => oyster.grade))
 }
 
 // Why a lot wasn't summarized. A case that holds a number names a tray, counting from 0.
@@ -30,8 +35,28 @@ pub type LotProblem =
   // Each tray's head count fits, but their sum doesn't.
   | too_many_in_lot
 
+pub spec fn TrayRecord.has_good_scale(self) -> Bool {
+  @mm_per_pixel.is_finite() and @mm_per_pixel > 0.0
+}
+
+pub spec fn TrayRecord.is_intact(self, settings: Settings) -> Bool {
+  every oyster in @report.graded {
+    1 <= oyster.region.area < 1 << 32
+      and oyster.grade.length_mm > 0.0
+      and not settings.rules_out(oyster.grade.length_mm)
+      and falls_in(oyster.grade.length_mm, oyster.grade.size, settings.grade_starts_mm)
+  }
+}
+
+pub spec fn TrayRecord.belongs(self, settings: Settings) -> Bool {
+  @has_good_scale() and @settings == settings.numbers() and @is_intact(settings)
+}
+
 // The caller holds the records, and may have read them back from its own files.
 pub fn TrayRecord.check(self, at: Size, settings: Settings) fails LotProblem {
+  proved require settings.are_sound()
+  claim succeeds == @belongs(settings)
+
   if not 0.0 < @mm_per_pixel < F64.infinity() { fail :bad_scale(at) }
   if @settings != settings.numbers() { fail :other_settings(at) }
   if not @report.graded.all(oyster => is_possible(oyster, settings)) { fail :damaged_record(at) }

@@ -1,14 +1,36 @@
 // Works out a lot's size figures from its graded oysters.
 
 import math
-import ./grading { Grade }
+import ./grading { Grade, Shape }
 
 // How many oysters of one size grade have each shape.
 pub data ShapeCounts { round: Size = 0, oval: Size = 0, long: Size = 0 }
 
+pub spec fn ShapeCounts.of(self, shape: Shape) -> Int {
+  match shape {
+    :round => @round
+    :oval => @oval
+    :long => @long
+  }
+}
+
 pub fn count_by_grade(grades: [Grade], size_count: Size) -> List<ShapeCounts> {
+  claim result.size == size_count
+  claim every size, row in result {
+    every shape: Shape {
+      row.of(shape) == grades.count(grade => grade.size == size and grade.shape == shape)
+    }
+  }
+
   var rows = List.filled(size_count, ShapeCounts {})
-  for grade in grades {
+  for done, grade in grades {
+    invariant every size, row in rows {
+      every shape: Shape {
+        row.of(shape)
+          == grades[..done].count(earlier => earlier.size == size and earlier.shape == shape)
+      }
+    }
+
     match grade.shape {
       :round => rows[grade.size].round += 1
       :oval => rows[grade.size].oval += 1
