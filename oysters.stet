@@ -1,6 +1,7 @@
 // Splits the touching shells in a tray's silhouette, and grades each oyster by length and shape.
 // Sums up a lot that fills many trays.
 
+import ./src/count_rule
 import ./src/depth
 import ./src/grading { BadSetting, Settings, Shape, falls_in }
 import ./src/grid { Grid, max_pixels }
@@ -13,6 +14,7 @@ import ./src/record { LotProblem, TrayRecord, graded_in }
 import ./src/report { Report, survey }
 import ./src/sizes
 import ./src/tally { area_of, reaches_edge }
+import ./src/typical
 import ./src/watershed { covers }
 
 // A tray's silhouette.
@@ -180,9 +182,21 @@ export fn summarize_lot(
   settings: Settings,
   typical_area_mm2: F64? = none,
 ) -> Summary fails LotProblem {
+  spec rule = count_rule.typical_of(trays, typical_area_mm2)
+
   // No tray gets in with other settings, a bad scale or an impossible oyster.
   claim if succeeds {
     settings.are_sound() and every tray in trays { tray.belongs(settings) }
+  }
+
+  // Nothing else is refused, apart from a bad typical area and figures that are too large.
+  spec is_too_many = trays.sum(tray => rule.in_tray(tray)) >= 1 << 63
+  claim if settings.are_sound() and every tray in trays { tray.belongs(settings) } {
+    if typical_area_mm2 is some(area) {
+      succeeds == (area.is_finite() and area > 0.0 and not is_too_many)
+    } else {
+      fails == (rule.count > 0 and (is_too_many or typical.mean_area_mm2(trays) is none))
+    }
   }
 
   // A refusal names what really is wrong.
@@ -193,6 +207,16 @@ export fn summarize_lot(
   }
 
   claim if fails :damaged_record(at) { at < trays.size and not trays[at].is_intact(settings) }
+  claim if fails :bad_typical_area {
+    typical_area_mm2 is some(area) and not (area.is_finite() and area > 0.0)
+  }
+
+  claim if fails :area_too_large(at) {
+    at < trays.size and typical.mean_area_mm2([trays[at]]) is none
+  }
+
+  claim if fails :too_many_in_tray(at) { at < trays.size and rule.in_tray(trays[at]) >= 1 << 63 }
+  claim if fails :too_many_in_lot { is_too_many }
 
   // The size table has a place for each size grade and shape, which counts graded oysters alone.
   claim if succeeds {
@@ -207,10 +231,7 @@ export fn summarize_lot(
   // There are lengths exactly when an oyster was graded, and they come from those oysters alone.
   claim if succeeds { (result.lengths is none) == (graded_in(trays).size == 0) }
   claim if succeeds {
-    identical(
-      result.lengths,
-      sizes.describe(graded_in(trays).map(grade => grade.length_mm).sorted()),
-    )
+    identical(result.lengths, sizes.lengths_of(graded_in(trays)))
   }
 
   claim if succeeds {
@@ -220,6 +241,48 @@ export fn summarize_lot(
       and result.regions.debris == trays.sum(tray => tray.report.debris.size)
   }
 
+  // There's a head count unless nothing gives a typical area, and it says which one it rests on.
+  claim if succeeds {
+    (result.head_count is none) == (typical_area_mm2 is none and result.regions.graded == 0)
+  }
+
+  claim if succeeds and result.head_count is some(heads) {
+    if typical_area_mm2 is some(area) {
+      area.is_finite()
+        and area > 0.0
+        and heads.area_source == :given
+        and heads.typical_area_mm2 == area
+    } else {
+      heads.area_source == :lot_mean
+        and identical(some(heads.typical_area_mm2), typical.mean_area_mm2(trays))
+    }
+  }
+
+  // Each clump and cut region is counted once, by the rule.
+  claim if succeeds and result.head_count is some(heads) {
+    heads.trays.size == trays.size
+      and every at, tray in trays { heads.trays[at].follows(rule, tray) }
+  }
+
+  // The regions add up to their tray, and the trays to the lot.
+  claim if succeeds and result.head_count is some(heads) {
+    every at, tray in heads.trays {
+      tray.shells.add_up_to(
+        trays[at].report.graded.size,
+        tray.clumps.sum(clump => clump.shells),
+        tray.cut.sum(piece => piece.shells),
+      )
+    }
+  }
+
+  claim if succeeds and result.head_count is some(heads) { heads.is_sum_of_trays() }
+
+  // No shell that's plainly there goes uncounted.
+  claim if succeeds and result.head_count is some(heads) {
+    heads.shells.total >= result.regions.graded + result.regions.clumps
+  }
+
+  proof count_rule.trays_add_up(rule, trays)
   lot.summarize(trays, settings, typical_area_mm2)
 }
 

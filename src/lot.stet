@@ -2,7 +2,7 @@
 
 import ./grading { Settings }
 import ./head_count { HeadCount, count_lot }
-import ./record { LotProblem, TrayRecord }
+import ./record { LotProblem, TrayRecord, graded_in }
 import ./sizes { Lengths, ShapeCounts }
 import ./typical
 
@@ -22,6 +22,14 @@ pub data Summary {
 
 pub fn summarize(trays: [TrayRecord], settings: Settings, typical_area_mm2: F64?) -> Summary
     fails LotProblem {
+  claim if succeeds {
+    result.regions.graded == trays.sum(tray => tray.report.graded.size)
+  }
+
+  claim if succeeds {
+    identical(result.lengths, sizes.lengths_of(graded_in(trays)))
+  }
+
   if settings.fault() is some(setting) { fail :bad_setting(setting) }
   for at, tray in trays { tray.check(at, settings) }
 
@@ -29,7 +37,7 @@ pub fn summarize(trays: [TrayRecord], settings: Settings, typical_area_mm2: F64?
   grades = trays.flat_map(tray => tray.report.graded.map(oyster => oyster.grade))
   Summary {
     sizes: sizes.count_by_grade(grades, settings.grade_starts_mm.size + 1),
-    lengths: sizes.describe(grades.map(grade => grade.length_mm).sorted()),
+    lengths: sizes.lengths_of(grades),
     regions: RegionCounts {
       graded: grades.size,
       clumps: trays.sum(tray => tray.report.clumps.size),

@@ -52,6 +52,12 @@ pub data Lengths {
   deviation_mm: F64,
 }
 
+pub fn lengths_of(grades: [Grade]) -> Lengths? {
+  claim (result is none) == grades.is_empty()
+
+  describe(grades.map(grade => grade.length_mm).sorted())
+}
+
 // The lengths are finite, above 0 and in rising order.
 pub fn describe(lengths_mm: [F64]) -> Lengths? {
   (shortest_mm, longest_mm) = (try lengths_mm.first(), try lengths_mm.last())

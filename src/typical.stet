@@ -5,18 +5,29 @@
 // some regions of exactly two and a half shells down.
 
 import big { Integer }
+import ./count_rule { Typical, in_units, lot_area }
 import ./record { LotProblem, TrayRecord }
 
-const places = 800
+// Lengths are whole numbers of 10^-400 millimeters.
+const places = 400
 
 // Where the typical shell's area came from.
 pub type AreaSource = given | lot_mean
 
 // Its area is `total_area` over `shell_count`. That's rounded in `area_mm2`, which is only to show.
 pub data TypicalShell { total_area: Integer, shell_count: Size, area_mm2: F64, source: AreaSource }
+  where not total_area.negative
+
+pub spec fn TypicalShell.model(self) -> Typical {
+  Typical { area: @total_area.value(), count: @shell_count }
+}
 
 // Returns none if there's neither a given area nor a graded oyster.
 pub fn find(trays: [TrayRecord], given_mm2: F64?) -> TypicalShell? fails LotProblem {
+  claim if succeeds and result is some(shell) {
+    shell.model() == count_rule.typical_of(trays, given_mm2)
+  }
+
   if given_mm2 is some(area_mm2) {
     if not 0.0 < area_mm2 < F64.infinity() { fail :bad_typical_area }
     return TypicalShell {
@@ -30,42 +41,63 @@ pub fn find(trays: [TrayRecord], given_mm2: F64?) -> TypicalShell? fails LotProb
   shell_count = trays.sum(tray => tray.report.graded.size)
   if shell_count == 0 { return none }
 
-  var total_area = Integer.from_int(0)
-  for tray in trays { total_area = total_area.add(graded_area(tray)) }
-  area_mm2 = mean_mm2(total_area, shell_count) else fail :area_too_large(
-    trays.find_where(has_huge_shells) else panic("no tray reaches the mean")
-  )
+  area_mm2 = mean_area_mm2(trays) else {
+    at = trays.find_where(
+      tray => not tray.report.graded.is_empty() and mean_area_mm2([tray]) is none
+    )
+    fail :area_too_large(at else panic("no tray reaches the mean"))
+  }
 
-  TypicalShell { total_area, shell_count, area_mm2, source: :lot_mean }
+  TypicalShell { total_area: graded_area(trays), shell_count, area_mm2, source: :lot_mean }
 }
 
-fn graded_area(tray: TrayRecord) -> Integer {
-  pixel_area(tray.mm_per_pixel).mul_int(tray.report.graded.sum(oyster => oyster.region.area))
+// Returns none if no oyster was graded, or if their mean area is too large for a float.
+pub fn mean_area_mm2(trays: [TrayRecord]) -> F64? {
+  shell_count = trays.sum(tray => tray.report.graded.size)
+  graded_area(trays).divide_to_float(exact_area(1.0).mul_int(shell_count))
 }
 
-fn has_huge_shells(tray: TrayRecord) -> Bool {
-  not tray.report.graded.is_empty() and mean_mm2(graded_area(tray), tray.report.graded.size) is none
-}
+pub fn graded_area(trays: [TrayRecord]) -> Integer {
+  claim result.value() == lot_area(trays)
 
-// Returns none if it's too large for a float.
-fn mean_mm2(total_area: Integer, shell_count: Size) -> F64? {
-  total_area.divide_to_float(exact_area(1.0).mul_int(shell_count))
+  var total = Integer.from_int(0)
+  for done, tray in trays {
+    invariant total.value() == lot_area(trays[..done])
+
+    pixels = tray.report.graded.sum(oyster => oyster.region.area)
+    total = total.add(pixel_area(tray.mm_per_pixel).mul_int(pixels))
+  }
+
+  total
 }
 
 // To the nearest whole shell, with halves up. Returns none if that's too large for an Int.
 pub fn TypicalShell.count_in(self, pixels: Size, pixel_area: Integer) -> Int? {
+  require not pixel_area.negative
+  claim @total_area.value() > 0
+  spec exact_count =
+    count_rule.nearest(pixels * pixel_area.value() * @shell_count, @total_area.value())
+  claim if result is some(shells) { shells == exact_count } else { exact_count >= 1 << 63 }
+
   area = pixel_area.mul_int(pixels)
   count = area.mul_int(@shell_count).div_rounded(@total_area, :half_up)
   (count else panic("a typical shell has an area")).to_int()
 }
 
-// A number means the decimal that it prints as, so 0.3 is three tenths and not the nearest float.
 pub fn pixel_area(mm_per_pixel: F64) -> Integer {
-  (digits, exponent) = mm_per_pixel.decimal_digits() else panic("a scale is finite")
-  Integer.from_int(10).pow(places + 2 * exponent).mul_int(digits).mul_int(digits)
+  claim result.value() == in_units(mm_per_pixel) * in_units(mm_per_pixel)
+
+  side = exact(mm_per_pixel)
+  side.mul(side)
 }
 
-fn exact_area(area_mm2: F64) -> Integer {
-  (digits, exponent) = area_mm2.decimal_digits() else panic("an area is finite")
+// It's a strip 1 mm wide.
+fn exact_area(area_mm2: F64) -> Integer { exact(area_mm2).mul(exact(1.0)) }
+
+// A number means the decimal that it prints as, so 0.3 is three tenths and not the nearest float.
+fn exact(mm: F64) -> Integer {
+  claim result.value() == in_units(mm)
+
+  (digits, exponent) = mm.decimal_digits() else panic("scales and areas are finite")
   Integer.from_int(10).pow(places + exponent).mul_int(digits)
 }
