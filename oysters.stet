@@ -222,8 +222,7 @@ export fn summarize_lot(
   claim if succeeds {
     result.sizes.size == settings.grade_starts_mm.size + 1 and every size, row in result.sizes {
       every shape: Shape {
-        row.of(shape)
-          == graded_in(trays).count(grade => grade.size == size and grade.shape == shape)
+        row.of(shape) == sizes.count_of(size, shape, graded_in(trays))
       }
     }
   }
@@ -276,6 +275,13 @@ export fn summarize_lot(
   }
 
   claim if succeeds and result.head_count is some(heads) { heads.is_sum_of_trays() }
+  claim if succeeds and result.head_count is some(heads) {
+    heads.shells.add_up_to(
+      trays.sum(tray => tray.report.graded.size),
+      trays.sum(tray => rule.in_clumps_of(tray)),
+      trays.sum(tray => rule.in_cut_of(tray)),
+    )
+  }
 
   // No shell that's plainly there goes uncounted.
   claim if succeeds and result.head_count is some(heads) {

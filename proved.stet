@@ -1,13 +1,16 @@
 // Rules that compare two calls of the library. Nothing here is built into it.
 
-import ./oysters { Mask, grade_tray }
-import ./src/grading { Settings }
+import ./oysters { Mask, grade_tray, summarize_lot }
+import ./src/grading { Settings, Shape }
 import ./src/grid { Grid }
+import ./src/lot { Summary }
 import ./src/necks
 import ./src/outline
 import ./src/tally { reaches_edge }
 import ./src/numbering { divides_like }
 import ./src/pinholes { only_patches_pinholes }
+import ./src/proofs/order
+import ./src/record { TrayRecord }
 import ./src/report { Report }
 
 // Grades a mask, and then the same mask with any of the pixels of its pinholes turned to shell.
@@ -76,4 +79,51 @@ proof fn patching_leaves_the_edge(
   require at < labels.size, labels[at] != 0
   claim reaches_edge(labels[at], labels, grid.width, grid.height)
     == reaches_edge(patched_labels[at], patched_labels, grid.width, grid.height)
+}
+
+// Sums up a lot, and then the same trays in any other order.
+pub fn order_changes_nothing(
+  trays: [TrayRecord],
+  shuffled: [TrayRecord],
+  settings: Settings,
+  typical_area_mm2: F64?,
+) -> (Summary, Summary) {
+  proved require is_permutation(trays, shuffled)
+
+  claim if succeeds {
+    result.0.sizes == result.1.sizes and result.0.regions == result.1.regions
+  }
+
+  claim if succeeds { identical(result.0.lengths, result.1.lengths) }
+  claim if succeeds {
+    (result.0.head_count is none) == (result.1.head_count is none)
+  }
+
+  claim if succeeds and result.0.head_count is some(a) and result.1.head_count is some(b) {
+    identical(a.typical_area_mm2, b.typical_area_mm2)
+      and a.area_source == b.area_source
+      and a.shells == b.shells
+  }
+
+  first = summarize_lot(trays, settings, typical_area_mm2)
+  second = summarize_lot(shuffled, settings, typical_area_mm2)
+  proof order.same_grades(trays, shuffled)
+  prove record.graded_in(trays).size <= Size.max_items()
+  proof order.same_estimates(trays, shuffled, typical_area_mm2)
+  proof order.same_counts(record.graded_in(trays), record.graded_in(shuffled))
+  proof order.lengths_are_positive(trays, settings)
+  proof order.same_lengths(record.graded_in(trays), record.graded_in(shuffled))
+  proof order.same_mean_area(trays, shuffled)
+  prove every size, row in first.sizes {
+    every shape: Shape { row.of(shape) == second.sizes[size].of(shape) }
+  }
+
+  prove every size, row in first.sizes { row == second.sizes[size] } by {
+    other = second.sizes[size]
+    prove row.of(:round) == other.of(:round)
+      and row.of(:oval) == other.of(:oval)
+      and row.of(:long) == other.of(:long)
+  }
+
+  (first, second)
 }

@@ -14,21 +14,20 @@ pub spec fn ShapeCounts.of(self, shape: Shape) -> Int {
   }
 }
 
+pub spec fn count_of(size: Int, shape: Shape, grades: [Grade]) -> Int {
+  grades.count(grade => grade.size == size and grade.shape == shape)
+}
+
 pub fn count_by_grade(grades: [Grade], size_count: Size) -> List<ShapeCounts> {
   claim result.size == size_count
   claim every size, row in result {
-    every shape: Shape {
-      row.of(shape) == grades.count(grade => grade.size == size and grade.shape == shape)
-    }
+    every shape: Shape { row.of(shape) == count_of(size, shape, grades) }
   }
 
   var rows = List.filled(size_count, ShapeCounts {})
   for done, grade in grades {
     invariant every size, row in rows {
-      every shape: Shape {
-        row.of(shape)
-          == grades[..done].count(earlier => earlier.size == size and earlier.shape == shape)
-      }
+      every shape: Shape { row.of(shape) == count_of(size, shape, grades[..done]) }
     }
 
     match grade.shape {
