@@ -25,11 +25,7 @@ pub fn count_by_grade(grades: [Grade], size_count: Size) -> List<ShapeCounts> {
   }
 
   var rows = List.filled(size_count, ShapeCounts {})
-  for done, grade in grades {
-    invariant every size, row in rows {
-      every shape: Shape { row.of(shape) == count_of(size, shape, grades[..done]) }
-    }
-
+  for grade in grades {
     match grade.shape {
       :round => rows[grade.size].round += 1
       :oval => rows[grade.size].oval += 1

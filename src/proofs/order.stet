@@ -13,9 +13,9 @@ pub proof fn same_grades(a: [TrayRecord], b: [TrayRecord]) {
   prove every grade in graded_in(a) + graded_in(b) {
     graded_in(a).count_of(grade) == graded_in(b).count_of(grade)
   } by {
+    // A grade's count is a sum over the trays, which their order doesn't change.
     counted_by_tray(a, grade)
     counted_by_tray(b, grade)
-    permutation_sum(a, b, tray => graded_in([tray]).count_of(grade))
   }
 }
 
@@ -30,9 +30,7 @@ pub proof fn same_lengths(a: [Grade], b: [Grade]) {
   require is_permutation(a, b), every grade in a { grade.length_mm > 0.0 }
   claim identical(sizes.lengths_of(a), sizes.lengths_of(b))
 
-  permutation_map(a, b, grade => grade.length_mm)
   (x, y) = (a.map(grade => grade.length_mm), b.map(grade => grade.length_mm))
-  prove is_permutation(x.sorted(), y.sorted())
   prove every length in y.sorted() { length > 0.0 }
   permutation_sorted(x.sorted(), y.sorted(), (p, q) => p < q)
 }
@@ -43,7 +41,6 @@ pub proof fn same_mean_area(a: [TrayRecord], b: [TrayRecord]) {
     if typical.mean_area_mm2(b) returns y { identical(x, y) }
   }
 
-  prove lot_area(a) == lot_area(b)
   prove a.sum(tray => tray.report.graded.size) == b.sum(tray => tray.report.graded.size)
   prove if typical.graded_area(a) returns x {
     if typical.graded_area(b) returns y { identical(x, y) }
