@@ -1,7 +1,8 @@
 # Notes
 
 ## Open questions for the owner
-None.
+1. Should a shell that runs through the rim to the picture's edge be graded? If the rim were simply bare tray it would look whole, and be graded by the part that's left. So might a clump. Rules 3 and 4 forbid that, so they stay ungraded. The cost is that a whole shell which leans on the band with no convincing neck is called cut, as it is with no rim.
+2. Should a shell that lies partly in the rim, and doesn't reach the picture's edge, be graded? It is, as you asked, by the part that's inside. So a rim that's wider than the band makes such shells look short.
 
 ## Rules that must always hold
 1. Every pixel of shell has exactly one label, and no pixel of bare tray has one.
@@ -18,13 +19,20 @@ None.
 12. Cut shells and clumps never get a size grade, and never move the lot's size figures.
 13. Trays that were graded with different settings are never mixed in a lot.
 14. A refusal never spoils what we've gathered so far.
+15. The rim's region never gets a size grade, and adds nothing to a head count.
+16. With no rim, or a rim of 0, every answer is as it was before there were rims, and as fast.
 
 Rules 3 to 5 and 9 hold only as far as the silhouette shows the shells. It may not give a clump away, a hole that's larger than a pinhole passes for a gap between shells, and a gap that's a pinhole passes for shell.
 
 ## Other rules
 - Pixels of shell that meet at a corner are touching.
 - Labels run from 1 with no gaps, in the order that a scan of the rows meets them.
-- A shell with a pixel in the first or last row or column is cut, even if it only just reaches it. Only a region's own pixels make it cut, and there's no margin.
+- With no rim, a shell with a pixel in the first or last row or column is cut, even if it only just reaches it. Only a region's own pixels make it cut, and there's no margin.
+- A rim of n is the first n and the last n rows and columns. Its pixels that aren't bare are one region, which is debris. A rim is refused if it's negative or leaves no pixel inside it.
+- A rim belongs to its tray and isn't a setting, so trays with different rims can be in one lot.
+- Shells inside a rim are divided and graded as if it were bare tray, with the two exceptions below.
+- Pinholes are found in the whole mask, before the rim is left out, so one that the rim's border runs through or beside is still filled (rule 8).
+- A region that would be graded, and has a pixel next to the rim, is cut if at least half of it is cut with no rim. Otherwise it's a clump if at least half of it is in clumps with no rim (rules 3 and 4). Its filled pinholes count as part of it.
 - Grit that touches an oyster with no convincing neck is part of the oyster, and isn't trimmed off.
 - Whatever the settings, a neck has to be 2 pixels narrower than its thinner side, and notches that add up to less than 2 pixels don't count.
 - Contacts count as one neck when they're between the same two *parts*, and that neck is measured across all of them. The parts are the regions that there would be if each contact were judged alone. Joining two parts doesn't make a new part.
