@@ -11,6 +11,7 @@ import ./src/numbering { divides_like, is_in_row_order }
 import ./src/outline
 import ./src/pinholes
 import ./src/record { LotProblem, TrayRecord, graded_in }
+import ./src/regions
 import ./src/report { Report, survey }
 import ./src/sizes
 import ./src/tally { area_of, reaches_edge }
@@ -152,10 +153,10 @@ export fn grade_tray(
   if settings.fault() is some(setting) { fail :bad_setting(setting) }
 
   // Shells are divided and measured with their pinholes filled, but only their own pixels count.
-  count = necks.split(grid, pinholes.fill(grid, mask.pixels), settings.max_neck_ratio, edit labels)
-  measures = outline.measure_all(grid, labels, count)
-  old_labels = pinholes.reopen(mask.pixels, count, edit labels)
-  survey(grid, labels, old_labels.map(label => measures[label - 1]), mm_per_pixel, settings)
+  filled = pinholes.fill(grid, mask.pixels)
+  verdicts = regions.divide_and_judge(grid, filled, mm_per_pixel, settings, edit labels)
+  old_labels = pinholes.reopen(mask.pixels, verdicts.size, edit labels)
+  survey(grid, labels, old_labels.map(label => verdicts[label - 1]))
 }
 
 // Grades a tray as `grade_tray` does, and returns its report as a record to keep for the lot.

@@ -4,7 +4,7 @@
 // through their corners would make a shell a pixel longer when it lies on a slant.
 
 import ./grid { Grid, Point }
-import ./tally { area_of, start_of, tally_labels }
+import ./tally { area_of, start_of }
 
 // The distances are in pixels.
 pub data Measures {
@@ -21,14 +21,6 @@ pub data Measures {
 // The measures of the region that has this label.
 pub spec fn measures_of_label(label: Int, grid: Grid, labels: [u32]) -> Measures {
   measure(grid, labels, grid.point(start_of(label, labels)), area_of(label, labels))
-}
-
-// Measures the regions with labels 1 to `count`, each of which is connected.
-pub fn measure_all(grid: Grid, labels: [u32], count: Size) -> List<Measures> {
-  claim result.size == count
-  claim every i, measures in result { identical(measures, measures_of_label(i + 1, grid, labels)) }
-
-  tally_labels(grid, labels, count).map(tally => measure(grid, labels, tally.first, tally.area))
 }
 
 // Measures the connected region of `area` pixels whose top row begins with the pixel `first`.

@@ -1,10 +1,16 @@
 import ./necks
 import ./pictures { Oval, Picture, SmallSide, disc }
+import ./tally { tally_labels }
 
 fn measures_of(picture: Picture) -> Measures {
   first = picture.pixels.find(1) else panic("the picture has a shell")
   labels = picture.pixels.map(pixel => u32(pixel))
   measure(picture.grid, labels, picture.grid.point(first), labels.count(label => label == 1))
+}
+
+// Measures the regions with labels 1 to `count`.
+fn measure_all(grid: Grid, labels: [u32], count: Size) -> List<Measures> {
+  tally_labels(grid, labels, count).map(tally => measure(grid, labels, tally.first, tally.area))
 }
 
 test "a single pixel has a length and a width" {

@@ -1,9 +1,8 @@
 // Sorts the labeled regions into the size table and the lists of those that get no grade.
 
-import ./grading { Grade, Settings, Verdict, falls_in }
+import ./grading { Grade, Verdict }
 import ./grid { Grid }
-import ./outline { Measures }
-import ./tally { Tally, area_of, reaches_edge, tally_labels }
+import ./tally { Tally, area_of, tally_labels }
 
 // The pixels that have one label.
 pub data Region {
@@ -56,43 +55,28 @@ pub spec fn Report.verdict_on(self, label: Int) -> Verdict? {
   none
 }
 
-// `measures` has an item for each label, from label 1 on.
-pub fn survey(
-  grid: Grid,
-  labels: [u32],
-  measures: [Measures],
-  mm_per_pixel: F64,
-  settings: Settings,
-) -> Report {
-  claim result.label_count == measures.size and result.lists_each_label_once()
+// `verdicts` has an item for each label, from label 1 on.
+pub fn survey(grid: Grid, labels: [u32], verdicts: [Verdict]) -> Report {
+  claim result.label_count == verdicts.size and result.lists_each_label_once()
   claim every region in result.regions() { region.area == area_of(region.label, labels) }
   claim result.total_area() == labels.count(label => label != 0)
-  claim every region in result.cut { reaches_edge(region.label, labels, grid.width, grid.height) }
+  claim every region in result.cut { verdicts.get(Int(region.label) - 1) is some(:cut) }
   claim every oyster in result.graded {
-    not reaches_edge(oyster.region.label, labels, grid.width, grid.height)
-      and not settings.rules_out(oyster.grade.length_mm)
-      and falls_in(oyster.grade.length_mm, oyster.grade.size, settings.grade_starts_mm)
-      and oyster.grade.shape_matches(mm_per_pixel, settings)
+    verdicts.get(Int(oyster.region.label) - 1) is some(:graded(grade))
+      and identical(grade, oyster.grade)
   }
 
-  claim every i, own in measures {
-    touches_edge = reaches_edge(i + 1, labels, grid.width, grid.height)
-    result.verdict_on(i + 1) is some(verdict)
-      and verdict.suits(own, touches_edge, mm_per_pixel, settings)
-  }
+  claim every i, verdict in verdicts { identical(result.verdict_on(i + 1), verdict) }
 
-  tallies = tally_labels(grid, labels, measures.size)
+  tallies = tally_labels(grid, labels, verdicts.size)
   var report = Report {}
   for done, tally in tallies {
     invariant report.label_count == done and report.lists_each_label_once()
     invariant report.total_area() == tallies[..done].sum(earlier => earlier.area)
     invariant every label: Int { label <= done or report.verdict_on(label) is none }
-    invariant every i in 0..done {
-      report.verdict_on(i + 1) is some(verdict)
-        and verdict.suits(measures[i], tallies[i].touches_edge, mm_per_pixel, settings)
-    }
+    invariant every i in 0..done { identical(report.verdict_on(i + 1), verdicts[i]) }
 
-    report.add(tally, grading.judge(measures[done], tally.touches_edge, mm_per_pixel, settings))
+    report.add(tally, verdicts[done])
   }
 
   report

@@ -1,0 +1,28 @@
+// Divides a mask whose pinholes are filled into regions, and judges each one.
+
+import ./grading { Settings, Verdict }
+import ./grid { Grid }
+import ./necks
+import ./outline
+import ./tally { reaches_edge, tally_labels }
+
+// Labels each pixel with its region, and returns the verdict on each label, from label 1 on.
+pub fn divide_and_judge(
+  grid: Grid,
+  filled: [u8],
+  mm_per_pixel: F64,
+  settings: Settings,
+  edit labels: [u32],
+) -> List<Verdict> {
+  claim every i, verdict in result {
+    measures = outline.measures_of_label(i + 1, grid, labels)
+    touches_edge = reaches_edge(i + 1, labels, grid.width, grid.height)
+    verdict.suits(measures, touches_edge, mm_per_pixel, settings)
+  }
+
+  count = necks.split(grid, filled, settings.max_neck_ratio, edit labels)
+  tally_labels(grid, labels, count).map(tally => {
+    measures = outline.measure(grid, labels, tally.first, tally.area)
+    grading.judge(measures, tally.touches_edge, mm_per_pixel, settings)
+  })
+}
