@@ -11,8 +11,8 @@ import ./src/numbering { divides_like, is_in_row_order }
 import ./src/outline
 import ./src/pinholes
 import ./src/record { LotProblem, TrayRecord, graded_in }
-import ./src/regions
 import ./src/report { Report, survey }
+import ./src/rims
 import ./src/sizes
 import ./src/tally { area_of, reaches_edge }
 import ./src/typical
@@ -37,6 +37,8 @@ pub type Problem =
   // The scale isn't a finite number above 0.
   | bad_scale
   | bad_setting(BadSetting)
+  // The rim is negative, or leaves no pixel inside it.
+  | bad_rim
 
 // Limits that suit young shells. There's nothing in them to free.
 export fn default_settings() -> Settings {
@@ -147,14 +149,28 @@ export fn grade_tray(
     )
   }
 
+  grade_tray_with_rim(mask, 0, mm_per_pixel, settings, edit labels)
+}
+
+// Grades a tray as `grade_tray` does, leaving out the first and last `rim` rows and columns. Their
+// pixels that aren't bare are one region of debris, and the shells inside are divided and graded
+// as if those were bare tray.
+export fn grade_tray_with_rim(
+  mask: Mask,
+  rim: Int,
+  mm_per_pixel: F64,
+  settings: Settings,
+  edit labels: [u32],
+) -> Report fails Problem {
   grid = mask.grid()
   if labels.size != grid.size() { fail :wrong_labels_size }
   if not 0.0 < mm_per_pixel < F64.infinity() { fail :bad_scale }
   if settings.fault() is some(setting) { fail :bad_setting(setting) }
+  if not 0 <= rim <= (min(grid.width, grid.height) - 1) / 2 { fail :bad_rim }
 
   // Shells are divided and measured with their pinholes filled, but only their own pixels count.
   filled = pinholes.fill(grid, mask.pixels)
-  verdicts = regions.divide_and_judge(grid, filled, mm_per_pixel, settings, edit labels)
+  verdicts = rims.divide_and_judge(grid, filled, rim, mm_per_pixel, settings, edit labels)
   old_labels = pinholes.reopen(mask.pixels, verdicts.size, edit labels)
   survey(grid, labels, old_labels.map(label => verdicts[label - 1]))
 }
@@ -172,7 +188,24 @@ export fn record_tray(
 
   claim if fails { labels == old labels }
 
-  report = grade_tray(mask, mm_per_pixel, settings, edit labels)
+  record_tray_with_rim(mask, 0, mm_per_pixel, settings, edit labels)
+}
+
+// The same for `grade_tray_with_rim`. Trays with different rims can be in one lot.
+export fn record_tray_with_rim(
+  mask: Mask,
+  rim: Int,
+  mm_per_pixel: F64,
+  settings: Settings,
+  edit labels: [u32],
+) -> TrayRecord fails Problem {
+  claim if succeeds {
+    result.mm_per_pixel == mm_per_pixel and result.settings == settings.numbers()
+  }
+
+  claim if fails { labels == old labels }
+
+  report = grade_tray_with_rim(mask, rim, mm_per_pixel, settings, edit labels)
   TrayRecord { report, mm_per_pixel, settings: settings.numbers() }
 }
 
