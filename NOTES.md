@@ -32,7 +32,7 @@ Rules 3 to 5 and 9 hold only as far as the silhouette shows the shells. It may n
 - A rim belongs to its tray and isn't a setting, so trays with different rims can be in one lot.
 - Shells inside a rim are divided and graded as if it were bare tray, with the two exceptions below.
 - Pinholes are found in the whole mask, before the rim is left out, so one that the rim's border runs through or beside is still filled (rule 8).
-- A region that would be graded, and has a pixel next to the rim, is cut if at least half of it is cut with no rim. Otherwise it's a clump if at least half of it is in clumps with no rim (rules 3 and 4). Its filled pinholes count as part of it.
+- A region that would be graded, and has a pixel next to the rim, gets no grade if at least half of it is in regions that are cut or clumps with no rim (rules 3 and 4). It's a clump if more of it is in clumps than is cut, and otherwise cut. Its filled pinholes count as part of it.
 - Grit that touches an oyster with no convincing neck is part of the oyster, and isn't trimmed off.
 - Whatever the settings, a neck has to be 2 pixels narrower than its thinner side, and notches that add up to less than 2 pixels don't count.
 - Contacts count as one neck when they're between the same two *parts*, and that neck is measured across all of them. The parts are the regions that there would be if each contact were judged alone. Joining two parts doesn't make a new part.

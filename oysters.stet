@@ -154,7 +154,7 @@ export fn grade_tray(
 
 // Grades a tray as `grade_tray` does, leaving out the first and last `rim` rows and columns. Their
 // pixels that aren't bare are one region of debris, and the shells inside are divided and graded
-// as if those were bare tray.
+// as if those were bare tray. But what's left of a cut shell or a clump still gets no grade.
 export fn grade_tray_with_rim(
   mask: Mask,
   rim: Int,

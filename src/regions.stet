@@ -26,3 +26,19 @@ pub fn divide_and_judge(
     grading.judge(measures, tally.touches_edge, mm_per_pixel, settings)
   })
 }
+
+// A label image, with the verdict on each label.
+pub data Division { labels: List<u32>, verdicts: List<Verdict> }
+
+// Does the same in a copy of the label image.
+pub fn division_of(
+  grid: Grid,
+  filled: [u8],
+  mm_per_pixel: F64,
+  settings: Settings,
+  image: [u32],
+) -> Division {
+  var labels = copy image
+  verdicts = divide_and_judge(grid, filled, mm_per_pixel, settings, edit labels)
+  Division { labels, verdicts }
+}

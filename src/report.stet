@@ -23,11 +23,11 @@ pub data Report {
   label_count: Size = 0,
   // The size table, which has the whole, single oysters.
   graded: List<Oyster> = [],
-  // Whatever touches the picture's edge.
+  // Whatever touches the picture's edge, or would be graded only because a rim hides that it does.
   cut: List<Region> = [],
   // Shells that couldn't be split, and anything else that's too long or misshapen to be one oyster.
   clumps: List<Region> = [],
-  // Specks that are too short to be oysters.
+  // Specks that are too short to be oysters, and the tray's rim.
   debris: List<Region> = [],
 }
 

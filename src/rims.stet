@@ -2,7 +2,7 @@
 
 import ./grading { Settings, Verdict }
 import ./grid { Grid }
-import ./regions
+import ./regions { Division }
 
 // Whether a pixel is in the first or last `rim` rows or columns.
 fn is_in_rim(at: Size, grid: Grid, rim: Size) -> Bool {
@@ -24,8 +24,12 @@ pub fn divide_and_judge(
     return regions.divide_and_judge(grid, filled, mm_per_pixel, settings, edit labels)
   }
 
+  rimless = regions.division_of(grid, filled, mm_per_pixel, settings, labels)
   cleared = without_rim(grid, filled, rim)
   var verdicts = regions.divide_and_judge(grid, cleared, mm_per_pixel, settings, edit labels)
+  for i, origin in origins_of(grid, labels, verdicts.size, rim, rimless) {
+    verdicts[i] = origin.overrule(verdicts[i])
+  }
 
   verdicts.push(:debris)
   for at, pixel in filled {
@@ -37,4 +41,39 @@ pub fn divide_and_judge(
 
 fn without_rim(grid: Grid, mask: [u8], rim: Size) -> List<u8> {
   List.filled_by(mask.size, at => if is_in_rim(at, grid, rim) { 0 } else { mask[at] })
+}
+
+// Where a region inside the rim lies, and how many of its pixels get no grade if there's no rim.
+type Origin { is_beside_rim: Bool = false, area: Size = 0, in_cut: Size = 0, in_clumps: Size = 0 }
+
+// What the rim leaves of a cut shell or a clump can look like one whole oyster. This goes by half
+// of the region, since a few pixels of a shell that only leans on the band can be the band's.
+fn Origin.overrule(self, verdict: Verdict) -> Verdict {
+  if verdict is :graded(_) and @is_beside_rim and 2 * (@in_cut + @in_clumps) >= @area {
+    if @in_cut >= @in_clumps { :cut } else { :clump }
+  } else {
+    verdict
+  }
+}
+
+// Returns the origins of labels 1 to `count`.
+fn origins_of(
+  grid: Grid,
+  labels: [u32],
+  count: Size,
+  rim: Size,
+  rimless: Division,
+) -> List<Origin> {
+  var origins = List.filled(count, Origin {})
+  for at, label in labels {
+    if label == 0 { continue }
+    verdict = rimless.verdicts[rimless.labels[at] - 1]
+    edit origin = origins[label - 1]
+    origin.is_beside_rim = origin.is_beside_rim or is_in_rim(at, grid, rim + 1)
+    origin.area += 1
+    origin.in_cut += Int(verdict is :cut)
+    origin.in_clumps += Int(verdict is :clump)
+  }
+
+  origins
 }

@@ -3,7 +3,7 @@
 import /oysters { Mask, grade_tray, grade_tray_with_rim, record_tray_with_rim, summarize_lot }
 import ./head_count { Shells }
 import ./lot { RegionCounts }
-import ./pictures { Oval, Picture }
+import ./pictures { Oval, Picture, SmallSide }
 import ./record { TrayRecord }
 import ./report { Region, Report }
 
@@ -153,4 +153,109 @@ test "a pinhole at the rim's border doesn't change a grade" {
   expect counts(graded(whole, 8).0) == (1, 0, 0, 1)
   expect graded(pierced, 8).0.graded.map(oyster => oyster.grade)
     == graded(whole, 8).0.graded.map(oyster => oyster.grade)
+}
+
+test "a shell that runs through the rim to the picture's edge is still cut" {
+  (x, y) = each((30.0, 50.0), (79.0, 50.0), (55.0, 20.0), (55.0, 80.0))
+  (rim, band) = each((1, 0), (1, 1), (8, 0), (8, 8), (12, 8))
+  (report, _) = graded(with_band(picture_of(110, 100, [(x, y, 40.0, 20.0)]), band, band), rim)
+  expect counts(report) == (0, 1, 0, 1)
+}
+
+test "an oyster that leans on such a shell is still graded" {
+  pair = picture_of(110, 100, [(30.0, 30.0, 40.0, 20.0), (44.0, 68.0, 40.0, 20.0)])
+  expect counts(graded(pair, 8).0) == (1, 1, 0, 1)
+}
+
+test "a shell that leans on the band at a convincing neck is graded" {
+  shell = picture_of(110, 100, [(55.0, 40.0, 30.0, 20.0)])
+  (report, _) = graded(with_band(shell, 20, 20), 20)
+  expect counts(report) == (1, 0, 0, 1)
+  expect report.graded[0].grade == graded_with_no_rim(shell).0.graded[0].grade
+}
+
+// With no rim, the middle one touches the band's region in two places, and is joined to it.
+test "a shell that's clear of the rim is graded, whatever the band does to its neighbors" {
+  ovals = [(75.0, 46.0, 20.0, 20.0), (108.0, 68.0, 20.0, 20.0), (141.0, 46.0, 20.0, 20.0)]
+  tray = with_band(picture_of(220, 150, ovals), 40, 40)
+  expect counts(graded_with_no_rim(tray).0) == (0, 1, 0, 0)
+  expect counts(graded(tray, 40).0) == (1, 2, 0, 1)
+}
+
+test "a clump whose notches are in the rim is still a clump" {
+  cross = picture_of(160, 160, [(45.0, 80.0, 40.0, 15.0), (25.0, 80.0, 15.0, 40.0)])
+  expect counts(graded_with_no_rim(with_band(cross, 42, 42, value: 0)).0) == (1, 0, 0, 0)
+  expect counts(graded(cross, 42).0) == (0, 0, 1, 1)
+}
+
+// All that's reported of each label, in order of label.
+fn rows(report: Report) -> List<(Region, Verdict)> {
+  var found = report.graded.map(oyster => (oyster.region, Verdict.graded(oyster.grade)))
+  for region in report.cut { found.push((region, :cut)) }
+  for region in report.clumps { found.push((region, :clump)) }
+  for region in report.debris { found.push((region, :debris)) }
+  found.sorted_by(((region, _)) => region.label)
+}
+
+// How many rows or columns lie between a pixel and the nearest edge.
+fn margin(at: Size, grid: Grid) -> Int {
+  (x, y) = (at % grid.width, at / grid.width)
+  min(min(x, grid.width - 1 - x), min(y, grid.height - 1 - y))
+}
+
+// Works out the whole answer by NOTES.md, from two calls with no rim.
+fn expect_answer_by_the_rules(picture: Picture, rim: Int, mm_per_pixel: F64) {
+  (grid, filled) = (picture.grid, picture.with_pinholes_filled())
+  (rimless, rimless_labels) = graded_with_no_rim(filled, mm_per_pixel)
+  (inside, inside_labels) = graded_with_no_rim(with_band(filled, rim, rim, value: 0), mm_per_pixel)
+  (rimless_rows, inside_rows) = (rows(rimless), rows(inside))
+
+  // A Map keeps the order in which the scan meets its keys. The rim's pixels are under 0.
+  var shell_pixels = Map<u32, List<Size>>()
+  for at, pixel in picture.pixels {
+    if pixel != 0 { shell_pixels.get_or_insert(inside_labels[at], []).push(at) }
+  }
+
+  var expected_labels = List.filled(grid.size(), u32(0)), expected_rows = List<(Region, Verdict)>()
+  for inside_label, pixels in shell_pixels {
+    var verdict = if inside_label == 0 { Verdict.debris } else { inside_rows[inside_label - 1].1 }
+    if verdict is :graded(_) {
+      own = List.filled_by(grid.size(), at => at).filter(at => inside_labels[at] == inside_label)
+      was = own.map(at => rimless_rows[rimless_labels[at] - 1].1)
+      (cut, clumped) = (was.count(it => it is :cut), was.count(it => it is :clump))
+      if own.any(at => margin(at, grid) == rim) and cut + clumped >= own.size - cut - clumped {
+        verdict = if clumped > cut { :clump } else { :cut }
+      }
+    }
+
+    region = Region {
+      label: u32(expected_rows.size + 1),
+      area: pixels.size,
+      center_x: F64(pixels.sum(at => at % grid.width)) / F64(pixels.size),
+      center_y: F64(pixels.sum(at => at / grid.width)) / F64(pixels.size),
+    }
+
+    expected_rows.push((region, verdict))
+    for at in pixels { expected_labels[at] = region.label }
+  }
+
+  (report, labels) = graded(picture, rim, mm_per_pixel)
+  expect report.label_count == expected_rows.size
+  expect rows(report) == expected_rows
+  expect labels == expected_labels
+}
+
+type SmallRim = Int where 0 <= it <= 12
+
+test "a heap with a rim is graded by the rules" (seed: u32, rim: SmallRim, band: SmallRim) {
+  heap = Picture.heap(seed)
+  for picture in [heap, with_band(heap, band, band), with_band(heap, band, 0)] {
+    expect_answer_by_the_rules(picture.with_glints(seed), rim, 1.0)
+  }
+}
+
+test "noise with any rim is graded by the rules" (width: SmallSide, height: SmallSide, seed: u32) {
+  for rim in 0..(min(width, height) + 1) / 2 {
+    expect_answer_by_the_rules(Picture.noise(width, height, seed), rim, 2.0)
+  }
 }
