@@ -61,12 +61,14 @@ refuses "the mask isn't a binary PGM" SPEC.md 1
 refuses "the scale isn't a number" $out/small.pgm 0,2
 refuses "the scale has to be finite and above 0" $out/small.pgm 0
 
-# Draws a mask from its width and height, and then each oval's x, y, a and b.
+# Draws a mask from its width and height, and then each oval's x, y, a and b. The first and last
+# $columns columns and $rows rows are set too.
+columns=0 rows=0
 ovals() {
   printf 'P5 %d %d 255\n' "$1" "$2"
-  echo "$@" | awk '{
+  echo "$@" | awk -v columns=$columns -v rows=$rows '{
     for (y = 0; y < $2; y++) for (x = 0; x < $1; x++) {
-      pixel = "."
+      pixel = x < columns || x >= $1 - columns || y < rows || y >= $2 - rows ? "x" : "."
       for (i = 3; i < NF; i += 4) {
         if (((x - $i) / $(i + 2)) ^ 2 + ((y - $(i + 1)) / $(i + 3)) ^ 2 <= 1) pixel = "x"
       }
@@ -131,3 +133,31 @@ refuses "tray 2 ($x): the head count is too large to give, so check the scale an
 refuses "the lot's head count is too large to give" --lot --typical-area 3e-17 $x 0.25 $x 0.25
 refuses "tray 2 ($x): the scale has to be finite and above 0" --lot $p 0.25 $x 0
 refuses "tray 1 ($out/short.pgm): the mask is cut short" --lot $out/short.pgm 1 $p 0.25
+
+f=$out/f.pgm g=$out/g.pgm
+(columns=8 rows=8; ovals 320 80  60 40 36 20  160 40 20 20  250 40 45 15) > $f
+(columns=6; ovals 140 140  70 70 40 15  70 70 15 40) > $g
+
+$out/grade_tray --rim 8 $f 0.25 $out/f.ppm > $out/f.txt
+test "$(wc -c < $out/f.ppm)" -eq $((14 + 320 * 80 * 3))
+diff - $out/f.txt <<END
+kind    label      x      y   pixels length_mm width_mm size shape
+oyster      2     60     40     2249      18.2     10.2    2 oval
+oyster      3    160     40     1257      10.2     10.0    1 round
+oyster      4    250     40     2117      22.7      7.7    3 long
+debris      1    160     40     6144
+graded: 3, cut: 0, clumps: 0, debris: 1
+END
+
+$out/grade_tray --rim 0 $out/sample.pgm 0.25 | diff $out/sample.txt -
+lot_says "lot: 3 graded + 0 in clumps + ~3 cut = ~6" $f 0.25
+lot_says "lot: 3 graded + 0 in clumps + 0 cut = 3" --rim 8 $f 0.25
+lot_says "regions: 3 graded, 1 clumps, 0 cut, 2 debris" --rim 8 $f 0.25 $g 0.25
+lot_says "lot: 3 graded + ~3 in clumps + 0 cut = ~6" --rim 8 --typical-area 60 $f 0.25 $g 0.25
+lot_says "lot: 3 graded + ~3 in clumps + 0 cut = ~6" --typical-area 60 --rim 8 $f 0.25 $g 0.25
+
+bad_rim="the rim has to be 0 or more, and leave a pixel inside it"
+for rim in -1 40 99999999999999999999; do refuses "$bad_rim" --rim $rim $f 0.25; done
+for rim in 1.5 wide ""; do refuses "the rim isn't a whole number" --rim "$rim" $f 0.25; done
+refuses "$bad_rim" --lot --rim -1
+refuses "tray 2 ($f): $bad_rim" --lot --rim 40 $g 0.25 $f 0.25

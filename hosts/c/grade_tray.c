@@ -9,8 +9,9 @@
 #include <stdlib.h>
 #include <string.h>
 
-static const char usage[] = "usage: grade_tray MASK.pgm MM_PER_PIXEL [PICTURE.ppm]\n"
-                            "   or: grade_tray --lot [--typical-area MM2] [MASK.pgm MM_PER_PIXEL]...";
+static const char usage[] =
+    "usage: grade_tray [--rim PIXELS] MASK.pgm MM_PER_PIXEL [PICTURE.ppm]\n"
+    "   or: grade_tray --lot [--rim PIXELS] [--typical-area MM2] [MASK.pgm MM_PER_PIXEL]...";
 
 // The tray of a lot that any message is about, which counts from 1, or else 0.
 static size_t tray_number;
@@ -127,7 +128,19 @@ static double parse_number(const char *text, const char *complaint) {
   return number;
 }
 
+static const char bad_rim[] = "the rim has to be 0 or more, and leave a pixel inside it";
+
+// A number that's too large becomes the largest, which the library refuses.
+static int64_t parse_rim(const char *text) {
+  char *rest;
+  int64_t rim = strtoll(text, &rest, 10);
+  if (*rest || rest == text) die("the rim isn't a whole number");
+  if (rim < 0) die(bad_rim);
+  return rim;
+}
+
 static _Noreturn void refuse_tray(oysters_Problem problem) {
+  if (problem.kind == oysters_Problem_bad_rim) die(bad_rim);
   bool is_scale = problem.kind == oysters_Problem_bad_scale;
   die(is_scale ? "the scale has to be finite and above 0" : "the mask is too large");
 }
@@ -139,13 +152,14 @@ static void name_tray(char **trays, size_t at) {
 }
 
 // Only the record outlives this call.
-static oysters_TrayRecord record_tray(char **trays, size_t at, const oysters_Settings *settings) {
+static oysters_TrayRecord record_tray(char **trays, size_t at, int64_t rim,
+                                      const oysters_Settings *settings) {
   name_tray(trays, at);
   double mm_per_pixel = parse_number(trays[2 * at + 1], "the scale isn't a number");
   oysters_Mask mask = read_mask(trays[2 * at]);
   oysters_MutableU32Slice labels = {allocate(mask.pixels.size, sizeof(uint32_t)), mask.pixels.size};
 
-  oysters_TrayRecordOrProblem result = oysters_record_tray(&mask, mm_per_pixel, settings, labels);
+  oysters_TrayRecordOrProblem result = oysters_record_tray_with_rim(&mask, rim, mm_per_pixel, settings, labels);
   if (result.kind == oysters_TrayRecordOrProblem_failed) refuse_tray(result.failed);
 
   free(labels.data);
@@ -235,11 +249,16 @@ static void print_summary(char **trays, const oysters_Summary *summary) {
 
 static void count_lot(int arg_count, char **args) {
   oysters_F64OrNone typical_area = {0};
+  int64_t rim = 0;
   if (arg_count % 2) die(usage);
-  if (arg_count && !strcmp(args[0], "--typical-area")) {
-    typical_area = (oysters_F64OrNone){true, parse_number(args[1], "the typical area isn't a number")};
-    arg_count -= 2;
-    args += 2;
+  for (; arg_count; arg_count -= 2, args += 2) {
+    if (!strcmp(args[0], "--typical-area")) {
+      typical_area = (oysters_F64OrNone){true, parse_number(args[1], "the typical area isn't a number")};
+    } else if (!strcmp(args[0], "--rim")) {
+      rim = parse_rim(args[1]);
+    } else {
+      break;
+    }
   }
 
   // Summing up no trays refuses a bad area before any time is spent on grading.
@@ -249,7 +268,7 @@ static void count_lot(int arg_count, char **args) {
   oysters_Summary summary = summarize(args, (oysters_TrayRecordSlice){records, 0}, &settings, typical_area);
   oysters_drop_Summary(&summary);
 
-  for (size_t at = 0; at < count; at++) records[at] = record_tray(args, at, &settings);
+  for (size_t at = 0; at < count; at++) records[at] = record_tray(args, at, rim, &settings);
   summary = summarize(args, (oysters_TrayRecordSlice){records, count}, &settings, typical_area);
   print_summary(args, &summary);
   if (fflush(stdout) || ferror(stdout)) die("can't write the summary");
@@ -265,6 +284,13 @@ int main(int argc, char **argv) {
     return 0;
   }
 
+  int64_t rim = 0;
+  if (argc > 2 && !strcmp(argv[1], "--rim")) {
+    rim = parse_rim(argv[2]);
+    argc -= 2;
+    argv += 2;
+  }
+
   if (argc < 3 || argc > 4) die(usage);
 
   double mm_per_pixel = parse_number(argv[2], "the scale isn't a number");
@@ -273,7 +299,7 @@ int main(int argc, char **argv) {
   size_t size = mask.pixels.size;
   oysters_MutableU32Slice labels = {allocate(size, sizeof(uint32_t)), size};
 
-  oysters_ReportOrProblem result = oysters_grade_tray(&mask, mm_per_pixel, &settings, labels);
+  oysters_ReportOrProblem result = oysters_grade_tray_with_rim(&mask, rim, mm_per_pixel, &settings, labels);
   if (result.kind == oysters_ReportOrProblem_failed) refuse_tray(result.failed);
 
   print_report(&result.ok);
