@@ -156,6 +156,54 @@ static TrayRecipe jammed_tray(int mean_length, double max_overlap) {
   return recipe;
 }
 
+static bool is_in_rim(size_t at, TrayRecipe recipe, int rim) {
+  int x = at % recipe.width, y = at / recipe.width;
+  return x < rim || y < rim || x >= recipe.width - rim || y >= recipe.height - rim;
+}
+
+// Grades a tray with a rim, which may be drawn over its shells as a band. No shell that really reaches
+// the picture's edge may have most of what's left of it graded. Returns the head count, as a part of the
+// shells that are left.
+static double try_rim(TrayRecipe recipe, int rim, bool has_band) {
+  FakeTray tray = make_fake_tray(recipe);
+  size_t size = (size_t)recipe.width * recipe.height;
+  for (size_t i = 0; i < size; i++) tray.pixels[i] |= has_band && is_in_rim(i, recipe, rim);
+  oysters_Mask mask = {.pixels = {tray.pixels, size}, .width = recipe.width, .height = recipe.height};
+  oysters_Settings settings = oysters_default_settings();
+  oysters_MutableU32Slice labels = {malloc(size * sizeof(uint32_t)), size};
+  assert(labels.data);
+
+  oysters_TrayRecordOrProblem result =
+      oysters_record_tray_with_rim(&mask, rim, 22 / recipe.mean_length, &settings, labels);
+  assert(result.kind == oysters_TrayRecordOrProblem_ok);
+  oysters_Report *report = &result.ok.report;
+  bool *is_graded = calloc(report->label_count + 1, sizeof *is_graded);
+  int *left = calloc(tray.shell_count + 1, sizeof *left);
+  int *graded = calloc(tray.shell_count + 1, sizeof *graded);
+  assert(is_graded && left && graded);
+  for (size_t i = 0; i < report->graded.size; i++) is_graded[report->graded.data[i].region.label] = true;
+  for (size_t i = 0; i < size; i++) {
+    left[tray.owners[i]] += !is_in_rim(i, recipe, rim);
+    graded[tray.owners[i]] += is_graded[labels.data[i]];
+  }
+
+  int shells_left = 0;
+  for (int shell = 1; shell <= tray.shell_count; shell++) {
+    assert(!reaches_edge(&tray, recipe, shell) || 2 * graded[shell] <= left[shell]);
+    shells_left += left[shell] > 0;
+  }
+
+  printf("%s rim of %d:\n", has_band ? "solid" : "bare", rim);
+  double share = count_heads(&result.ok, shells_left, (oysters_F64OrNone){0});
+  free(graded);
+  free(left);
+  free(is_graded);
+  oysters_drop_TrayRecord(&result.ok);
+  free(labels.data);
+  free_fake_tray(tray);
+  return share;
+}
+
 int main(void) {
   Score touching = try_tray("touching", busy_tray(125, 0.02));
   assert(touching.clumps == 0 && touching.fragments == 0 && touching.cut == 0);
@@ -189,4 +237,10 @@ int main(void) {
   assert(small.inside >= 700 && small.alone >= 0.4 * small.inside);
   assert(small.mismeasured <= 0.03 * small.alone && small.most_joined <= 16);
   assert(counts_within(small, 0.085, 0.055));
+
+  // As with any cut shell, what a rim leaves of one counts as none if it's under half of a shell.
+  for (int has_band = 0; has_band <= 1; has_band++) {
+    assert(fabs(try_rim(busy_tray(50, 0.02), 2, has_band) - 1) <= 0.03);
+    assert(fabs(try_rim(busy_tray(50, 0.02), 20, has_band) - 1) <= 0.05);
+  }
 }

@@ -34,7 +34,7 @@ static int64_t total_area(oysters_RegionList regions) {
   return area;
 }
 
-static void try_mask(const char *name, int width, int height, bool (*is_shell)(int x, int y)) {
+static void try_mask(const char *name, int width, int height, int rim, bool (*is_shell)(int x, int y)) {
   size_t size = (size_t)width * height;
   uint8_t *pixels = malloc(size);
   oysters_MutableU32Slice labels = {malloc(size * sizeof(uint32_t)), size};
@@ -48,7 +48,7 @@ static void try_mask(const char *name, int width, int height, bool (*is_shell)(i
   oysters_Mask mask = {.pixels = {pixels, size}, .width = width, .height = height};
   oysters_Settings settings = oysters_default_settings();
   clock_t start = clock();
-  oysters_ReportOrProblem result = oysters_grade_tray(&mask, 0.2, &settings, labels);
+  oysters_ReportOrProblem result = oysters_grade_tray_with_rim(&mask, rim, 0.2, &settings, labels);
   double seconds = (double)(clock() - start) / CLOCKS_PER_SEC;
   assert(result.kind == oysters_ReportOrProblem_ok);
 
@@ -64,14 +64,17 @@ static void try_mask(const char *name, int width, int height, bool (*is_shell)(i
 }
 
 int main(void) {
-  try_mask("all shell", 4000, 3000, all_shell);
-  try_mask("one row", 12000000, 1, all_shell);
-  try_mask("one column", 1, 12000000, all_shell);
-  try_mask("one disc", 4000, 3000, one_disc);
-  try_mask("rings", 4000, 3000, rings);
-  try_mask("checkers", 4000, 3000, checkers);
-  try_mask("dots", 4000, 3000, dots);
-  try_mask("combs", 4000, 3000, combs);
-  try_mask("even noise", 4000, 3000, even_noise);
-  try_mask("dense noise", 4000, 3000, dense_noise);
+  try_mask("all shell", 4000, 3000, 0, all_shell);
+  try_mask("one row", 12000000, 1, 0, all_shell);
+  try_mask("one column", 1, 12000000, 0, all_shell);
+  try_mask("one disc", 4000, 3000, 0, one_disc);
+  try_mask("rings", 4000, 3000, 0, rings);
+  try_mask("checkers", 4000, 3000, 0, checkers);
+  try_mask("dots", 4000, 3000, 0, dots);
+  try_mask("combs", 4000, 3000, 0, combs);
+  try_mask("even noise", 4000, 3000, 0, even_noise);
+  try_mask("dense noise", 4000, 3000, 0, dense_noise);
+  try_mask("all shell, with the widest rim", 4000, 3000, 1499, all_shell);
+  try_mask("dots, with a rim", 4000, 3000, 20, dots);
+  try_mask("even noise, with a rim", 4000, 3000, 20, even_noise);
 }
