@@ -12,6 +12,8 @@ import ./src/outline
 import ./src/pinholes
 import ./src/record { LotProblem, TrayRecord, graded_in }
 import ./src/report { Report, survey }
+import ./src/regions
+import ./src/rim_rule
 import ./src/rims
 import ./src/sizes
 import ./src/tally { area_of, reaches_edge }
@@ -149,7 +151,22 @@ export fn grade_tray(
     )
   }
 
-  grade_tray_with_rim(mask, 0, mm_per_pixel, settings, edit labels)
+  report = grade_tray_with_rim(mask, 0, mm_per_pixel, settings, edit labels)
+
+  // A region is judged with its pinholes filled, and those never take it to the edge.
+  spec grid = Grid { width: mask.width, height: mask.height }
+  spec patched = pinholes.fill(grid, mask.pixels)
+  spec divided = necks.labels_after_split(grid, patched, settings.max_neck_ratio, old labels)
+  prove every at, label in labels {
+    if label != 0 {
+      reaches_edge(label, labels, grid.width, grid.height)
+        == reaches_edge(divided[at], divided, grid.width, grid.height)
+    }
+  } by {
+    pinholes.patching_leaves_the_edge(at, grid, mask.pixels, patched, labels, divided)
+  }
+
+  report
 }
 
 // Grades a tray as `grade_tray` does, leaving out the first and last `rim` rows and columns. Their
@@ -162,6 +179,81 @@ export fn grade_tray_with_rim(
   settings: Settings,
   edit labels: [u32],
 ) -> Report fails Problem {
+  // Only bad arguments are refused, and a refusal leaves the label image alone.
+  spec is_good_rim = rim >= 0 and 2 * rim < mask.width and 2 * rim < mask.height
+  claim succeeds
+    == (is_good_rim
+      and mask.width * mask.height == mask.pixels.size
+      and labels.size == mask.pixels.size
+      and labels.size < 1 << 32
+      and mm_per_pixel.is_finite()
+      and mm_per_pixel > 0.0
+      and settings.are_sound())
+  claim if fails { labels == old labels }
+
+  // A refusal names an argument that really is bad.
+  claim if fails :bad_dimensions {
+    mask.width < 1 or mask.height < 1 or mask.width * mask.height >= 1 << 32
+  }
+
+  claim if fails :wrong_mask_size { mask.pixels.size != mask.width * mask.height }
+  claim if fails :wrong_labels_size { labels.size != mask.width * mask.height }
+  claim if fails :bad_scale { not (mm_per_pixel.is_finite() and mm_per_pixel > 0.0) }
+  claim if fails :bad_setting(setting) { not settings.is_sound(setting) }
+  claim if fails :bad_rim { not is_good_rim and mask.width >= 1 and mask.height >= 1 }
+
+  // Every pixel that isn't bare has a label, which is reported once, with its true area.
+  claim if succeeds { covers(labels, mask.pixels, result.label_count) }
+  claim if succeeds { result.lists_each_label_once() }
+  claim if succeeds {
+    every region in result.regions() { region.area == area_of(region.label, labels) }
+  }
+
+  claim if succeeds {
+    result.total_area() == mask.pixels.count(pixel => pixel != 0)
+  }
+
+  claim if succeeds { is_in_row_order(labels, result.label_count) }
+
+  // The rim's pixels are one region, which is debris, and so is never graded or counted.
+  claim if succeeds {
+    picture = Grid { width: mask.width, height: mask.height }
+    rim_rule.is_one_piece_of_debris(labels, result, picture, rim)
+  }
+
+  // So nothing that's graded, or that a head count looks at, has a pixel in the rim.
+  claim if succeeds {
+    picture = Grid { width: mask.width, height: mask.height }
+    every at, label in labels {
+      if rim_rule.is_within(at, picture, rim) {
+        (every oyster in result.graded { oyster.region.label != label })
+          and (every region in result.cut { region.label != label })
+          and (every region in result.clumps { region.label != label })
+      }
+    }
+  }
+
+  // An oyster's grades are those of its reported length and width, and its length is in range.
+  claim if succeeds {
+    every oyster in result.graded { oyster.grade.is_consistent(mm_per_pixel, settings) }
+  }
+
+  // Shells are divided as they are with their pinholes filled and the rim bare. They get the
+  // verdicts that they do there, but what's mostly cut or a clump with no rim isn't graded.
+  claim if succeeds and rim > 0 {
+    picture = Grid { width: mask.width, height: mask.height }
+    filled = pinholes.fill(picture, mask.pixels)
+    cleared = rims.without_rim(picture, filled, rim)
+    rimless = regions.division_of(picture, filled, mm_per_pixel, settings, old labels)
+    inside = regions.division_of(picture, cleared, mm_per_pixel, settings, old labels)
+    divides_like(labels, inside.labels) and every at, label in labels {
+      if label != 0 {
+        verdict = rim_rule.verdict_for(inside.labels[at], inside, rimless, picture, rim)
+        identical(result.verdict_on(label), verdict)
+      }
+    }
+  }
+
   grid = mask.grid()
   if labels.size != grid.size() { fail :wrong_labels_size }
   if not 0.0 < mm_per_pixel < F64.infinity() { fail :bad_scale }
@@ -204,6 +296,10 @@ export fn record_tray_with_rim(
   }
 
   claim if fails { labels == old labels }
+  claim if succeeds {
+    picture = Grid { width: mask.width, height: mask.height }
+    rim_rule.is_one_piece_of_debris(labels, result.report, picture, rim)
+  }
 
   report = grade_tray_with_rim(mask, rim, mm_per_pixel, settings, edit labels)
   TrayRecord { report, mm_per_pixel, settings: settings.numbers() }

@@ -1,6 +1,6 @@
 // Rules that compare two calls of the library. Nothing here is built into it.
 
-import ./oysters { Mask, grade_tray, summarize_lot }
+import ./oysters { Mask, grade_tray, grade_tray_with_rim, summarize_lot }
 import ./src/grading { Settings, Shape }
 import ./src/grid { Grid }
 import ./src/lot { Summary }
@@ -49,7 +49,7 @@ pub fn pinholes_change_nothing(
       identical(report.verdict_on(label), patched_report.verdict_on(patched_labels[at]))
     }
   } by {
-    patching_leaves_the_edge(at, grid, pierced, patched, labels, patched_labels)
+    pinholes.patching_leaves_the_edge(at, grid, pierced, patched, labels, patched_labels)
     measures = outline.measures_of_label(whole[at], grid, whole)
     touches_edge = reaches_edge(label, labels, width, height)
     if report.verdict_on(label) is some(a)
@@ -61,24 +61,36 @@ pub fn pinholes_change_nothing(
   (report, patched_report)
 }
 
-proof fn patching_leaves_the_edge(
-  at: Size,
+// The same, with a rim.
+pub fn pinholes_change_nothing_with_a_rim(
   grid: Grid,
   pierced: [u8],
   patched: [u8],
-  labels: [u32],
-  patched_labels: [u32],
-) {
-  require labels.size == pierced.size,
-    only_patches_pinholes(patched, grid, pierced),
-    divides_like(labels, patched_labels)
-  require every i in 0..labels.size {
-    (labels[i] == 0) == (pierced[i] == 0) and (patched_labels[i] == 0) == (patched[i] == 0)
+  rim: Int,
+  mm_per_pixel: F64,
+  settings: Settings,
+  edit labels: [u32],
+  edit patched_labels: [u32],
+) -> (Report, Report) {
+  proved require only_patches_pinholes(patched, grid, pierced) and labels == patched_labels
+  proved require rim > 0
+
+  claim if succeeds { divides_like(labels, patched_labels) }
+  claim if succeeds {
+    every at, label in labels {
+      label == 0 or identical(result.0.verdict_on(label), result.1.verdict_on(patched_labels[at]))
+    }
   }
 
-  require at < labels.size, labels[at] != 0
-  claim reaches_edge(labels[at], labels, grid.width, grid.height)
-    == reaches_edge(patched_labels[at], patched_labels, grid.width, grid.height)
+  Grid { width, height } = grid
+  mask = Mask { pixels: pierced, width, height }
+  report = grade_tray_with_rim(mask, rim, mm_per_pixel, settings, edit labels)
+  patched_mask = Mask { pixels: patched, width, height }
+  patched_report =
+    grade_tray_with_rim(patched_mask, rim, mm_per_pixel, settings, edit patched_labels)
+
+  proof pinholes.patching_changes_no_filling(patched, grid, pierced)
+  (report, patched_report)
 }
 
 // Sums up a lot, and then the same trays in any other order.

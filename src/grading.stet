@@ -112,6 +112,14 @@ pub spec fn Grade.shape_matches(self, mm_per_pixel: F64, settings: Settings) -> 
   }
 }
 
+// Whether the size grade and the shape are those of the reported figures, and the length is in
+// range.
+pub spec fn Grade.is_consistent(self, mm_per_pixel: F64, settings: Settings) -> Bool {
+  falls_in(@length_mm, @size, settings.grade_starts_mm)
+    and @shape_matches(mm_per_pixel, settings)
+    and not settings.rules_out(@length_mm)
+}
+
 // Whether `high` has reached the start of this shape, and `low` hasn't reached that of the next.
 spec fn Shape.allows(self, low: F64, high: F64, settings: Settings) -> Bool {
   match self {

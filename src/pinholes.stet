@@ -5,6 +5,7 @@ part proofs/pinholes
 
 import ./grid { Grid, Point, side_steps }
 import ./numbering { divides_like, is_in_row_order, renumber }
+import ./tally { reaches_edge }
 import ./watershed { covers }
 
 // A larger hole can't be told from a gap between shells.

@@ -5,6 +5,7 @@ import ./grid { Grid }
 import ./necks
 import ./outline
 import ./tally { reaches_edge, tally_labels }
+import ./watershed { covers }
 
 // Labels each pixel with its region, and returns the verdict on each label, from label 1 on.
 pub fn divide_and_judge(
@@ -14,6 +15,12 @@ pub fn divide_and_judge(
   settings: Settings,
   edit labels: [u32],
 ) -> List<Verdict> {
+  claim covers(labels, filled, result.size)
+  claim labels == necks.labels_after_split(grid, filled, settings.max_neck_ratio, old labels)
+  claim every verdict in result {
+    if verdict is :graded(grade) { grade.is_consistent(mm_per_pixel, settings) }
+  }
+
   claim every i, verdict in result {
     measures = outline.measures_of_label(i + 1, grid, labels)
     touches_edge = reaches_edge(i + 1, labels, grid.width, grid.height)
@@ -30,7 +37,12 @@ pub fn divide_and_judge(
 // A label image, with the verdict on each label.
 pub data Division { labels: List<u32>, verdicts: List<Verdict> }
 
-// Does the same in a copy of the label image.
+pub spec fn Division.verdict_at(self, at: Int) -> Verdict? {
+  label = try @labels.get(at)
+  @verdicts.get(Int(label) - 1)
+}
+
+// Does what `divide_and_judge` does, in a copy of the label image.
 pub fn division_of(
   grid: Grid,
   filled: [u8],
@@ -38,6 +50,13 @@ pub fn division_of(
   settings: Settings,
   image: [u32],
 ) -> Division {
+  claim result.labels == necks.labels_after_split(grid, filled, settings.max_neck_ratio, image)
+  claim every i, verdict in result.verdicts {
+    measures = outline.measures_of_label(i + 1, grid, result.labels)
+    touches_edge = reaches_edge(i + 1, result.labels, grid.width, grid.height)
+    verdict.suits(measures, touches_edge, mm_per_pixel, settings)
+  }
+
   var labels = copy image
   verdicts = divide_and_judge(grid, filled, mm_per_pixel, settings, edit labels)
   Division { labels, verdicts }

@@ -61,6 +61,7 @@ pub fn survey(grid: Grid, labels: [u32], verdicts: [Verdict]) -> Report {
   claim every region in result.regions() { region.area == area_of(region.label, labels) }
   claim result.total_area() == labels.count(label => label != 0)
   claim every region in result.cut { verdicts.get(Int(region.label) - 1) is some(:cut) }
+  claim every region in result.clumps { verdicts.get(Int(region.label) - 1) is some(:clump) }
   claim every oyster in result.graded {
     verdicts.get(Int(oyster.region.label) - 1) is some(:graded(grade))
       and identical(grade, oyster.grade)

@@ -3,9 +3,14 @@
 import ./grading { Settings, Verdict }
 import ./grid { Grid }
 import ./regions { Division }
+import ./rim_rule { is_beside, is_within, pixels_in, verdict_for }
+import ./tally { area_of }
+import ./watershed { covers }
 
 // Whether a pixel is in the first or last `rim` rows or columns.
 fn is_in_rim(at: Size, grid: Grid, rim: Size) -> Bool {
+  claim result == is_within(at, grid, rim)
+
   pixel = grid.point(at)
   not (rim <= pixel.x < grid.width - rim and rim <= pixel.y < grid.height - rim)
 }
@@ -20,6 +25,32 @@ pub fn divide_and_judge(
   settings: Settings,
   edit labels: [u32],
 ) -> List<Verdict> {
+  claim covers(labels, filled, result.size)
+  claim every verdict in result {
+    if verdict is :graded(grade) { grade.is_consistent(mm_per_pixel, settings) }
+  }
+
+  claim if rim > 0 {
+    result.last() is some(:debris) and every at, label in labels {
+      label == 0 or (label == result.size) == is_within(at, grid, rim)
+    }
+  }
+
+  claim if rim > 0 {
+    before = regions.division_of(grid, filled, mm_per_pixel, settings, old labels)
+    inside =
+      regions.division_of(grid, without_rim(grid, filled, rim), mm_per_pixel, settings, old labels)
+    every at, label in labels {
+      if label != 0 {
+        inside.labels[at] == (if label == result.size { 0 } else { label })
+          and identical(
+            result[label - 1],
+            verdict_for(inside.labels[at], inside, before, grid, rim),
+          )
+      }
+    }
+  }
+
   if rim == 0 {
     return regions.divide_and_judge(grid, filled, mm_per_pixel, settings, edit labels)
   }
@@ -39,7 +70,12 @@ pub fn divide_and_judge(
   verdicts
 }
 
-fn without_rim(grid: Grid, mask: [u8], rim: Size) -> List<u8> {
+pub fn without_rim(grid: Grid, mask: [u8], rim: Size) -> List<u8> {
+  claim result.size == mask.size
+  claim every at, pixel in mask {
+    result[at] == if is_within(at, grid, rim) { 0 } else { pixel }
+  }
+
   List.filled_by(mask.size, at => if is_in_rim(at, grid, rim) { 0 } else { mask[at] })
 }
 
@@ -64,8 +100,17 @@ fn origins_of(
   rim: Size,
   rimless: Division,
 ) -> List<Origin> {
+  claim result.size == count
+  claim every i, origin in result {
+    origin.is_true_of(i + 1, labels, labels.size, grid, rim, rimless)
+  }
+
   var origins = List.filled(count, Origin {})
   for at, label in labels {
+    invariant every i, origin in origins {
+      origin.is_true_of(i + 1, labels, at, grid, rim, rimless)
+    }
+
     if label == 0 { continue }
     verdict = rimless.verdicts[rimless.labels[at] - 1]
     edit origin = origins[label - 1]
@@ -76,4 +121,21 @@ fn origins_of(
   }
 
   origins
+}
+
+// Whether this sums up the label's pixels before `end`.
+spec fn Origin.is_true_of(
+  self,
+  label: Int,
+  labels: [u32],
+  end: Int,
+  grid: Grid,
+  rim: Int,
+  rimless: Division,
+) -> Bool {
+  0 <= end <= labels.size
+    and @is_beside_rim == is_beside(label, labels[..end], grid, rim)
+    and @area == area_of(label, labels[..end])
+    and @in_cut == pixels_in(:cut, label, labels, rimless, end)
+    and @in_clumps == pixels_in(:clump, label, labels, rimless, end)
 }

@@ -151,3 +151,24 @@ proof fn stays_walled(
   require every other in hole { is_in_pinhole(other, grid, mask) or new.has(other) }
   claim is_walled(pixel, new, grid, mask)
 }
+
+// No pinhole is on the picture's edge, so patching takes no region to it.
+pub proof fn patching_leaves_the_edge(
+  at: Size,
+  grid: Grid,
+  pierced: [u8],
+  patched: [u8],
+  labels: [u32],
+  patched_labels: [u32],
+) {
+  require labels.size == pierced.size,
+    only_patches_pinholes(patched, grid, pierced),
+    divides_like(labels, patched_labels)
+  require every i in 0..labels.size {
+    (labels[i] == 0) == (pierced[i] == 0) and (patched_labels[i] == 0) == (patched[i] == 0)
+  }
+
+  require at < labels.size, labels[at] != 0
+  claim reaches_edge(labels[at], labels, grid.width, grid.height)
+    == reaches_edge(patched_labels[at], patched_labels, grid.width, grid.height)
+}
