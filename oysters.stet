@@ -151,22 +151,7 @@ export fn grade_tray(
     )
   }
 
-  report = grade_tray_with_rim(mask, 0, mm_per_pixel, settings, edit labels)
-
-  // A region is judged with its pinholes filled, and those never take it to the edge.
-  spec grid = Grid { width: mask.width, height: mask.height }
-  spec patched = pinholes.fill(grid, mask.pixels)
-  spec divided = necks.labels_after_split(grid, patched, settings.max_neck_ratio, old labels)
-  prove every at, label in labels {
-    if label != 0 {
-      reaches_edge(label, labels, grid.width, grid.height)
-        == reaches_edge(divided[at], divided, grid.width, grid.height)
-    }
-  } by {
-    pinholes.patching_leaves_the_edge(at, grid, mask.pixels, patched, labels, divided)
-  }
-
-  report
+  grade_tray_with_rim(mask, 0, mm_per_pixel, settings, edit labels)
 }
 
 // Grades a tray as `grade_tray` does, leaving out the first and last `rim` rows and columns. Their
@@ -238,6 +223,28 @@ export fn grade_tray_with_rim(
     every oyster in result.graded { oyster.grade.is_consistent(mm_per_pixel, settings) }
   }
 
+  // A rim of 0 leaves nothing out, and overrules nothing.
+  claim if succeeds and rim == 0 {
+    picture = Grid { width: mask.width, height: mask.height }
+    filled = pinholes.fill(picture, mask.pixels)
+    whole = necks.labels_after_split(picture, filled, settings.max_neck_ratio, old labels)
+    divides_like(labels, whole) and every at, label in labels {
+      if label != 0 {
+        measures = outline.measures_of_label(whole[at], picture, whole)
+        touches_edge = reaches_edge(label, labels, mask.width, mask.height)
+        result.verdict_on(label) is some(verdict)
+          and verdict.suits(measures, touches_edge, mm_per_pixel, settings)
+      }
+    }
+  }
+
+  claim if succeeds and rim == 0 {
+    (every region in result.cut { reaches_edge(region.label, labels, mask.width, mask.height) })
+      and every oyster in result.graded {
+        not reaches_edge(oyster.region.label, labels, mask.width, mask.height)
+      }
+  }
+
   // Shells are divided as they are with their pinholes filled and the rim bare. They get the
   // verdicts that they do there, but what's mostly cut or a clump with no rim isn't graded.
   claim if succeeds and rim > 0 {
@@ -263,7 +270,22 @@ export fn grade_tray_with_rim(
   // Shells are divided and measured with their pinholes filled, but only their own pixels count.
   filled = pinholes.fill(grid, mask.pixels)
   verdicts = rims.divide_and_judge(grid, filled, rim, mm_per_pixel, settings, edit labels)
+  spec divided = labels
   old_labels = pinholes.reopen(mask.pixels, verdicts.size, edit labels)
+  prove every at, label in labels {
+    if label != 0 {
+      reaches_edge(label, labels, grid.width, grid.height)
+        == reaches_edge(divided[at], divided, grid.width, grid.height)
+    }
+  } by {
+    pinholes.patching_leaves_the_edge(at, grid, mask.pixels, filled, labels, divided)
+  }
+
+  prove every i, old_label in old_labels {
+    reaches_edge(i + 1, labels, grid.width, grid.height)
+      == reaches_edge(old_label, divided, grid.width, grid.height)
+  }
+
   survey(grid, labels, old_labels.map(label => verdicts[label - 1]))
 }
 

@@ -22,6 +22,10 @@ pub fn divide_and_judge(
   }
 
   claim every i, verdict in result {
+    (verdict is :cut) == reaches_edge(i + 1, labels, grid.width, grid.height)
+  }
+
+  claim every i, verdict in result {
     measures = outline.measures_of_label(i + 1, grid, labels)
     touches_edge = reaches_edge(i + 1, labels, grid.width, grid.height)
     verdict.suits(measures, touches_edge, mm_per_pixel, settings)
@@ -50,6 +54,7 @@ pub fn division_of(
   settings: Settings,
   image: [u32],
 ) -> Division {
+  claim covers(result.labels, filled, result.verdicts.size)
   claim result.labels == necks.labels_after_split(grid, filled, settings.max_neck_ratio, image)
   claim every i, verdict in result.verdicts {
     measures = outline.measures_of_label(i + 1, grid, result.labels)

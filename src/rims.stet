@@ -2,9 +2,11 @@
 
 import ./grading { Settings, Verdict }
 import ./grid { Grid }
+import ./necks
+import ./outline
 import ./regions { Division }
 import ./rim_rule { is_beside, is_within, pixels_in, verdict_for }
-import ./tally { area_of }
+import ./tally { area_of, reaches_edge }
 import ./watershed { covers }
 
 // Whether a pixel is in the first or last `rim` rows or columns.
@@ -30,6 +32,24 @@ pub fn divide_and_judge(
     if verdict is :graded(grade) { grade.is_consistent(mm_per_pixel, settings) }
   }
 
+  claim if rim == 0 {
+    labels == necks.labels_after_split(grid, filled, settings.max_neck_ratio, old labels)
+  }
+
+  claim if rim == 0 {
+    every i, verdict in result {
+      (verdict is :cut) == reaches_edge(i + 1, labels, grid.width, grid.height)
+    }
+  }
+
+  claim if rim == 0 {
+    every i, verdict in result {
+      measures = outline.measures_of_label(i + 1, grid, labels)
+      touches_edge = reaches_edge(i + 1, labels, grid.width, grid.height)
+      verdict.suits(measures, touches_edge, mm_per_pixel, settings)
+    }
+  }
+
   claim if rim > 0 {
     result.last() is some(:debris) and every at, label in labels {
       label == 0 or (label == result.size) == is_within(at, grid, rim)
@@ -40,7 +60,7 @@ pub fn divide_and_judge(
     before = regions.division_of(grid, filled, mm_per_pixel, settings, old labels)
     inside =
       regions.division_of(grid, without_rim(grid, filled, rim), mm_per_pixel, settings, old labels)
-    every at, label in labels {
+    inside.labels.size == labels.size and every at, label in labels {
       if label != 0 {
         inside.labels[at] == (if label == result.size { 0 } else { label })
           and identical(
