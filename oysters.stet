@@ -272,6 +272,8 @@ export fn grade_tray_with_rim(
   verdicts = rims.divide_and_judge(grid, filled, rim, mm_per_pixel, settings, edit labels)
   spec divided = labels
   old_labels = pinholes.reopen(mask.pixels, verdicts.size, edit labels)
+
+  // No pinhole is on the picture's edge, so a region reaches that just when its filled one does.
   prove every at, label in labels {
     if label != 0 {
       reaches_edge(label, labels, grid.width, grid.height)
