@@ -69,3 +69,55 @@ README.md or NOTES.md names each of these, apart from 3 and 4, which follow from
    (25, 55, 8, 15) are one oyster of 20.89 mm. That happened in 2 of 87,148 pairs.
 8. **A record's clumps and cut regions aren't checked.** In the tray of bug 1, a clump's area of 10^12
    pixels, which no picture has, gives a head count of 444,642,064.
+
+## 2027-01-08, a second look at the same code
+
+This one used the release, built as README.md says, and looked where the first didn't. **I found no
+new bug.** The code hasn't changed, so the two above are still open. I didn't try them again.
+
+**Tried:**
+
+- **Lots.** 6,000 random ones against exact fractions, with mixed rims, 46 exact halves and scales from
+  about 10^-320 to 10^170. Every head count, typical area and length figure agreed, and the 42 that
+  were refused did have areas too large for a double. 10,000 trays are summed up in 1.3 s.
+- **A rim of 0 against the release from before rims** (rule 16). Labels and reports were the same to the
+  bit on 30,000 random masks and a 12-megapixel tray, and that tray took the same time to within 1%.
+- **Known shapes.** Of 129,000 lone ovals, at neck ratios from 0.5 to 0.99, none was divided. Nor was one
+  graded as two, of 4,000 bent shells, 18,000 ragged ones and 20,000 with a streak of glint. The band
+  changed no length, of 19,555 shells at its border that were graded both with it and without.
+- **Moving and turning.** Moving 200 trays within a picture changed no length or area. Turning 16 trays
+  upside down cost 48 of 7,444 oysters their grade, and put 81 in another size grade.
+- **Size.** Sixteen 12-megapixel packs, spirals, dithers and noises, each at three neck ratios. The
+  slowest took 5.4 s.
+- **From C.** Eight threads on small stacks, valgrind, running out of memory with a rim, null slices, no
+  size grades, README.md's two examples, and the header from C++.
+- **The small caller's files:** piped, doubled, cut short, linked, with odd headers, and a full disk.
+
+### More gaps for the owner to decide
+
+9. **The small caller can overwrite a mask, with no warning.** `grade_tray a.pgm 0.25 b.pgm`, as when a
+   lot is mistyped, replaces b.pgm with the drawing and exits with 0. So does naming the mask itself, or
+   a link to it. `grade_tray a.pgm 0.25 --rim=8` grades with no rim, and draws in a file called `--rim=8`.
+10. **A slightly rough outline makes a small lone oyster a clump.** On 40 by 40 at a scale of 0.5,
+    (20, 20, 12, 7.5) is graded. With the pixels (20, 11) and (20, 12) set too, it's a clump. That's
+    NOTES.md's rule on notches, but README.md's figures are for outlines with no such noise, and a
+    camera's threshold may give it. These are the shares graded, of 2,000 lone ovals whose edge is moved
+    at random at each pixel:
+
+    | Mean length in pixels | By up to half a pixel | 1 | 1.5 |
+    |-|-|-|-|
+    | 25 | 74% | 11% | 0% |
+    | 50 | 100% | 82% | 39% |
+    | 125 | 100% | 100% | 100% |
+
+11. **A failed picture is counted as shells.** The sample tray counts 119. Add a picture of the same size
+    that's all shell, as from a failed lamp, and the lot counts 371, since that's one cut region worth
+    252. Add the sample with black and white swapped, and it counts 270. Nothing is refused, and README.md
+    doesn't say that the caller's PGM needs white shells on black.
+12. **A tiny oyster that only touches a large one can be graded as part of it,** as grit is. On 220 by
+    220, (110, 110, 47, 42) and (158, 125, 3, 8) share no pixel, and alone they're graded at 23.7 and
+    4.2 mm. Together they're one oyster of 25.2 mm. That happened in 7 of 6,000 pairs where one was about
+    a fifth of the other's length, and in none of 12,000 that were nearer in size.
+13. **A PGM whose header ends in CR LF is read one pixel out of place.** The format allows only one byte
+    there, but the file isn't refused, and a cut shell can get a grade. On 100 by 60, (20, 30, 20, 12) is
+    cut, and with such a header it's graded at 10.2 mm. The sample tray has 97 graded, and not 94.
