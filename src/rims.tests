@@ -188,6 +188,42 @@ test "a clump whose notches are in the rim is still a clump" {
   expect counts(graded(cross, 42).0) == (0, 0, 1, 1)
 }
 
+fn cut_areas(report: Report) -> List<Int> { report.cut.map(region => Int(region.area)) }
+
+test "a thin shell that runs under the band to the picture's edge is cut" {
+  (report, _) = graded(with_band(picture_of(320, 240, [(60.0, 120.0, 60.0, 10.0)]), 20, 20), 20)
+  expect counts(report) == (0, 1, 0, 1) and cut_areas(report) == [1667]
+}
+
+test "a shell whose tip is in the rim is cut, with a band or without" {
+  band = each(0, 20)
+  (report, _) = graded(with_band(picture_of(200, 140, [(48.0, 70.0, 40.0, 12.0)]), band, band), 20)
+  expect counts(report) == (0, 1, 0, 1) and cut_areas(report) == [1361]
+}
+
+test "a whole shell that leans on the band is cut" {
+  (report, _) = graded(with_band(picture_of(200, 140, [(60.0, 70.0, 40.0, 20.0)]), 20, 20), 20)
+  expect counts(report) == (0, 1, 0, 1) and cut_areas(report) == [2509]
+}
+
+test "a shell is graded if it's a pixel clear of the band, or beside a bare rim" {
+  (x, band) = each((61.0, 20), (60.0, 0))
+  (report, _) = graded(with_band(picture_of(200, 140, [(x, 70.0, 40.0, 20.0)]), band, band), 20)
+  expect report.graded.map(oyster => oyster.grade.length_mm) == [20.25] and report.cut.is_empty()
+}
+
+test "a tray's rounded corner is cut, and counts as no shell" {
+  ovals = [(100.0, 60.0, 36.0, 20.0), (200.0, 60.0, 36.0, 20.0)]
+  var tray = with_band(picture_of(320, 120, ovals), 8, 8)
+  for at, pixel in picture_of(38, 38, [(38.0, 38.0, 30.0, 30.0)]).pixels {
+    if pixel == 0 { tray.pixels[at / 38 * 320 + at % 38] = 1 }
+  }
+
+  (report, _) = graded(tray, 8)
+  expect counts(report) == (2, 1, 0, 1) and report.cut[0].label == 2 and cut_areas(report) == [225]
+  expect shells_in([recorded(tray, 8)])?.total == 2
+}
+
 // All that's reported of each label, in order of label.
 fn rows(report: Report) -> List<(Region, Verdict)> {
   var found = report.graded.map(oyster => (oyster.region, Verdict.graded(oyster.grade)))
