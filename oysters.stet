@@ -218,6 +218,15 @@ export fn grade_tray_with_rim(
     }
   }
 
+  // No oyster is graded if part of it may be out of the picture, or under the rim.
+  claim if succeeds {
+    picture = Grid { width: mask.width, height: mask.height }
+    every oyster in result.graded {
+      not reaches_edge(oyster.region.label, labels, mask.width, mask.height)
+        and not rim_rule.touches_rim(oyster.region.label, labels, mask.pixels, picture, rim)
+    }
+  }
+
   // An oyster's grades are those of its reported length and width, and its length is in range.
   claim if succeeds {
     every oyster in result.graded { oyster.grade.is_consistent(mm_per_pixel, settings) }

@@ -23,6 +23,22 @@ pub spec fn is_one_piece_of_debris(labels: [u32], report: Report, grid: Grid, ri
   }
 }
 
+// Whether a pixel touches, by a side or a corner, a pixel of the rim that isn't bare.
+pub spec fn is_against_rim(at: Size, mask: [u8], grid: Grid, rim: Int) -> Bool {
+  any other in 0..mask.size {
+    mask[other] != 0 and is_within(other, grid, rim) and are_touching(at, other, grid)
+  }
+}
+
+pub spec fn are_touching(a: Size, b: Size, grid: Grid) -> Bool {
+  -1 <= a % grid.width - b % grid.width <= 1 and -1 <= a / grid.width - b / grid.width <= 1
+}
+
+// Whether a label has such a pixel.
+pub spec fn touches_rim(label: Int, labels: [u32], mask: [u8], grid: Grid, rim: Int) -> Bool {
+  any at in 0..labels.size { labels[at] == label and is_against_rim(at, mask, grid, rim) }
+}
+
 // The verdict on a label of `inside`, where the rim is bare and so has label 0. It's the one that
 // the label has there, unless that would grade what's mostly cut or a clump in `rimless`.
 pub spec fn verdict_for(
