@@ -1,13 +1,12 @@
 # Notes
 
 ## Open questions for the owner
-1. Should a shell that runs through the rim to the picture's edge be graded? If the rim were simply bare tray it would look whole, and be graded by the part that's left. So might a clump. Rules 3 and 4 forbid that, so they stay ungraded. The cost is that a whole shell which leans on the band with no convincing neck is called cut, as it is with no rim.
-2. Should a shell that lies partly in the rim, and doesn't reach the picture's edge, be graded? It is, as you asked, by the part that's inside. So a rim that's wider than the band makes such shells look short.
+None.
 
 ## Rules that must always hold
 1. Every pixel of shell has exactly one label, and no pixel of bare tray has one.
 2. Every label is reported exactly once with its true area, so the areas add up to the mask's area.
-3. A shell that's cut by the picture's edge never gets a size grade.
+3. A shell that's cut by the picture's edge never gets a size grade. Nor does any region that touches that edge, or a pixel of the rim that isn't bare.
 4. A clump that can't be split never gets a size grade.
 5. A dividing line stays only at a convincing neck, so one oyster isn't counted as two.
 6. An oyster's size grade is the one that its length falls in.
@@ -30,9 +29,8 @@ Rules 3 to 5 and 9 hold only as far as the silhouette shows the shells. It may n
 - With no rim, a shell with a pixel in the first or last row or column is cut, even if it only just reaches it. Only a region's own pixels make it cut, and there's no margin.
 - A rim of n is the first n and the last n rows and columns. Its pixels that aren't bare are one region, which is debris. A rim is refused if it's negative or leaves no pixel inside it.
 - A rim belongs to its tray and isn't a setting, so trays with different rims can be in one lot.
-- Shells inside a rim are divided and graded as if it were bare tray, with the two exceptions below.
+- Shells inside a rim are divided as if it were bare tray. A region there is cut exactly when one of its pixels touches, by a side or a corner, a pixel of the rim that isn't bare. Filled pinholes count as shell on both sides. Cut comes before debris and clump, and every other region is judged as if the rim were bare.
 - Pinholes are found in the whole mask, before the rim is left out, so one that the rim's border runs through or beside is still filled (rule 8).
-- A region that would be graded, and has a pixel next to the rim, gets no grade if at least half of it is in regions that are cut or clumps with no rim (rules 3 and 4). It's a clump if more of it is in clumps than is cut, and otherwise cut. Its filled pinholes count as part of it.
 - Grit that touches an oyster with no convincing neck is part of the oyster, and isn't trimmed off.
 - Whatever the settings, a neck has to be 2 pixels narrower than its thinner side, and notches that add up to less than 2 pixels don't count.
 - Contacts count as one neck when they're between the same two *parts*, and that neck is measured across all of them. The parts are the regions that there would be if each contact were judged alone. Joining two parts doesn't make a new part.

@@ -156,7 +156,7 @@ export fn grade_tray(
 
 // Grades a tray as `grade_tray` does, leaving out the first and last `rim` rows and columns. Their
 // pixels that aren't bare are one region of debris, and the shells inside are divided and graded
-// as if those were bare tray. But what's left of a cut shell or a clump still gets no grade.
+// as if those were bare tray. But a region that touches one of them, even at a corner, is cut.
 export fn grade_tray_with_rim(
   mask: Mask,
   rim: Int,
@@ -232,7 +232,7 @@ export fn grade_tray_with_rim(
     every oyster in result.graded { oyster.grade.is_consistent(mm_per_pixel, settings) }
   }
 
-  // A rim of 0 leaves nothing out, and overrules nothing.
+  // A rim of 0 leaves nothing out.
   claim if succeeds and rim == 0 {
     picture = Grid { width: mask.width, height: mask.height }
     filled = pinholes.fill(picture, mask.pixels)
@@ -254,18 +254,19 @@ export fn grade_tray_with_rim(
       }
   }
 
-  // Shells are divided as they are with their pinholes filled and the rim bare. They get the
-  // verdicts that they do there, but what's mostly cut or a clump with no rim isn't graded.
+  // Shells are divided as they are with their pinholes filled and the rim bare. A region is cut
+  // exactly when it touches what's in the rim, and any other is judged by its own measures.
   claim if succeeds and rim > 0 {
     picture = Grid { width: mask.width, height: mask.height }
     filled = pinholes.fill(picture, mask.pixels)
     cleared = rims.without_rim(picture, filled, rim)
-    rimless = regions.division_of(picture, filled, mm_per_pixel, settings, old labels)
-    inside = regions.division_of(picture, cleared, mm_per_pixel, settings, old labels)
-    divides_like(labels, inside.labels) and every at, label in labels {
-      if label != 0 {
-        verdict = rim_rule.verdict_for(inside.labels[at], inside, rimless, picture, rim)
-        identical(result.verdict_on(label), verdict)
+    inside = necks.labels_after_split(picture, cleared, settings.max_neck_ratio, old labels)
+    divides_like(labels, inside) and every at, label in labels {
+      if label != 0 and not rim_rule.is_within(at, picture, rim) {
+        measures = outline.measures_of_label(inside[at], picture, inside)
+        is_cut = rim_rule.touches_rim(inside[at], inside, filled, picture, rim)
+        result.verdict_on(label) is some(verdict)
+          and verdict.suits(measures, is_cut, mm_per_pixel, settings)
       }
     }
   }

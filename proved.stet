@@ -12,6 +12,8 @@ import ./src/pinholes { only_patches_pinholes }
 import ./src/proofs/order
 import ./src/record { TrayRecord }
 import ./src/report { Report }
+import ./src/rim_rule
+import ./src/rims
 
 // Grades a mask, and then the same mask with any of the pixels of its pinholes turned to shell.
 pub fn pinholes_change_nothing(
@@ -83,6 +85,7 @@ pub fn pinholes_change_nothing_with_a_rim(
   }
 
   Grid { width, height } = grid
+  spec image = labels
   mask = Mask { pixels: pierced, width, height }
   report = grade_tray_with_rim(mask, rim, mm_per_pixel, settings, edit labels)
   patched_mask = Mask { pixels: patched, width, height }
@@ -90,6 +93,22 @@ pub fn pinholes_change_nothing_with_a_rim(
     grade_tray_with_rim(patched_mask, rim, mm_per_pixel, settings, edit patched_labels)
 
   proof pinholes.patching_changes_no_filling(patched, grid, pierced)
+  spec filled = pinholes.fill(grid, pierced)
+  spec cleared = rims.without_rim(grid, filled, rim)
+  spec inside = necks.labels_after_split(grid, cleared, settings.max_neck_ratio, image)
+  prove every at, label in labels {
+    if label != 0 and not rim_rule.is_within(at, grid, rim) {
+      identical(report.verdict_on(label), patched_report.verdict_on(patched_labels[at]))
+    }
+  } by {
+    measures = outline.measures_of_label(inside[at], grid, inside)
+    is_cut = rim_rule.touches_rim(inside[at], inside, filled, grid, rim)
+    if report.verdict_on(label) is some(a)
+        and patched_report.verdict_on(patched_labels[at]) is some(b) {
+      grading.one_verdict_suits(a, b, measures, is_cut, mm_per_pixel, settings)
+    }
+  }
+
   (report, patched_report)
 }
 

@@ -37,32 +37,3 @@ pub fn divide_and_judge(
     grading.judge(measures, tally.touches_edge, mm_per_pixel, settings)
   })
 }
-
-// A label image, with the verdict on each label.
-pub data Division { labels: List<u32>, verdicts: List<Verdict> }
-
-pub spec fn Division.verdict_at(self, at: Int) -> Verdict? {
-  label = try @labels.get(at)
-  @verdicts.get(Int(label) - 1)
-}
-
-// Does what `divide_and_judge` does, in a copy of the label image.
-pub fn division_of(
-  grid: Grid,
-  filled: [u8],
-  mm_per_pixel: F64,
-  settings: Settings,
-  image: [u32],
-) -> Division {
-  claim covers(result.labels, filled, result.verdicts.size)
-  claim result.labels == necks.labels_after_split(grid, filled, settings.max_neck_ratio, image)
-  claim every i, verdict in result.verdicts {
-    measures = outline.measures_of_label(i + 1, grid, result.labels)
-    touches_edge = reaches_edge(i + 1, result.labels, grid.width, grid.height)
-    verdict.suits(measures, touches_edge, mm_per_pixel, settings)
-  }
-
-  var labels = copy image
-  verdicts = divide_and_judge(grid, filled, mm_per_pixel, settings, edit labels)
-  Division { labels, verdicts }
-}

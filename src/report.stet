@@ -23,7 +23,7 @@ pub data Report {
   label_count: Size = 0,
   // The size table, which has the whole, single oysters.
   graded: List<Oyster> = [],
-  // Whatever touches the picture's edge, or would be graded only because a rim hides that it does.
+  // Whatever touches the picture's edge, or a pixel of the rim that isn't bare.
   cut: List<Region> = [],
   // Shells that couldn't be split, and anything else that's too long or misshapen to be one oyster.
   clumps: List<Region> = [],

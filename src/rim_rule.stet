@@ -1,10 +1,7 @@
 // The rules for a tray's rim, as the claims state them. Nothing here is built into the library.
 
-import ./grading { Verdict }
 import ./grid { Grid }
-import ./regions { Division }
 import ./report { Report }
-import ./tally
 
 // Whether a pixel is in the first or last `rim` rows or columns.
 pub spec fn is_within(at: Size, grid: Grid, rim: Int) -> Bool {
@@ -31,46 +28,12 @@ pub spec fn is_against_rim(at: Size, mask: [u8], grid: Grid, rim: Int) -> Bool {
 }
 
 pub spec fn are_touching(a: Size, b: Size, grid: Grid) -> Bool {
-  -1 <= a % grid.width - b % grid.width <= 1 and -1 <= a / grid.width - b / grid.width <= 1
+  a != b
+    and -1 <= a % grid.width - b % grid.width <= 1
+    and -1 <= a / grid.width - b / grid.width <= 1
 }
 
 // Whether a label has such a pixel.
 pub spec fn touches_rim(label: Int, labels: [u32], mask: [u8], grid: Grid, rim: Int) -> Bool {
   any at in 0..labels.size { labels[at] == label and is_against_rim(at, mask, grid, rim) }
-}
-
-// The verdict on a label of `inside`, where the rim is bare and so has label 0. It's the one that
-// the label has there, unless that would grade what's mostly cut or a clump in `rimless`.
-pub spec fn verdict_for(
-  label: Int,
-  inside: Division,
-  rimless: Division,
-  grid: Grid,
-  rim: Int,
-) -> Verdict {
-  verdict = inside.verdicts.get(label - 1) else return :debris
-  size = inside.labels.size
-  in_cut = pixels_in(:cut, label, inside.labels, rimless, size)
-  in_clumps = pixels_in(:clump, label, inside.labels, rimless, size)
-  is_withheld = verdict is :graded(_)
-    and is_beside(label, inside.labels, grid, rim)
-    and 2 * (in_cut + in_clumps) >= tally.area_of(label, inside.labels)
-  if not is_withheld { verdict } else if in_clumps > in_cut { :clump } else { :cut }
-}
-
-// Whether a label has a pixel in the rim or next to it.
-pub spec fn is_beside(label: Int, labels: [u32], grid: Grid, rim: Int) -> Bool {
-  any at in 0..labels.size { labels[at] == label and is_within(at, grid, rim + 1) }
-}
-
-// How many of a label's pixels before `end` get this verdict in another division.
-pub spec fn pixels_in(
-  verdict: Verdict,
-  label: Int,
-  labels: [u32],
-  other: Division,
-  end: Int,
-) -> Int {
-  range_list(0, end)
-    .count(at => labels.get(at) == label and identical(other.verdict_at(at), verdict))
 }

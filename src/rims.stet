@@ -4,9 +4,9 @@ import ./grading { Settings, Verdict }
 import ./grid { Grid }
 import ./necks
 import ./outline
-import ./regions { Division }
-import ./rim_rule { is_beside, is_within, pixels_in, verdict_for }
-import ./tally { area_of, reaches_edge }
+import ./regions
+import ./rim_rule { is_against_rim, is_within, touches_rim }
+import ./tally { reaches_edge }
 import ./watershed { covers }
 
 // Whether a pixel is in the first or last `rim` rows or columns.
@@ -17,8 +17,8 @@ fn is_in_rim(at: Size, grid: Grid, rim: Size) -> Bool {
   not (rim <= pixel.x < grid.width - rim and rim <= pixel.y < grid.height - rim)
 }
 
-// Divides and judges the shells as if the rim were bare tray. The rim's own pixels get the label
-// after theirs, which may have no pixels, and are debris.
+// Divides and judges the shells as if the rim were bare tray, but those that touch what's in it are
+// cut. The rim's own pixels get the label after theirs, which may have no pixels, and are debris.
 pub fn divide_and_judge(
   grid: Grid,
   filled: [u8],
@@ -57,17 +57,20 @@ pub fn divide_and_judge(
   }
 
   claim if rim > 0 {
-    before = regions.division_of(grid, filled, mm_per_pixel, settings, old labels)
-    inside =
-      regions.division_of(grid, without_rim(grid, filled, rim), mm_per_pixel, settings, old labels)
-    inside.labels.size == labels.size and every at, label in labels {
-      if label != 0 {
-        inside.labels[at] == (if label == result.size { 0 } else { label })
-          and identical(
-            result[label - 1],
-            verdict_for(inside.labels[at], inside, before, grid, rim),
-          )
-      }
+    cleared = without_rim(grid, filled, rim)
+    inside = necks.labels_after_split(grid, cleared, settings.max_neck_ratio, old labels)
+    inside.size == labels.size and every at, label in labels {
+      inside[at] == (if label == result.size { 0 } else { label })
+    }
+  }
+
+  claim if rim > 0 {
+    cleared = without_rim(grid, filled, rim)
+    inside = necks.labels_after_split(grid, cleared, settings.max_neck_ratio, old labels)
+    every label in 1..result.size {
+      measures = outline.measures_of_label(label, grid, inside)
+      is_cut = touches_rim(label, inside, filled, grid, rim)
+      result[label - 1].suits(measures, is_cut, mm_per_pixel, settings)
     }
   }
 
@@ -75,11 +78,12 @@ pub fn divide_and_judge(
     return regions.divide_and_judge(grid, filled, mm_per_pixel, settings, edit labels)
   }
 
-  rimless = regions.division_of(grid, filled, mm_per_pixel, settings, labels)
   cleared = without_rim(grid, filled, rim)
   var verdicts = regions.divide_and_judge(grid, cleared, mm_per_pixel, settings, edit labels)
-  for i, origin in origins_of(grid, labels, verdicts.size, rim, rimless) {
-    verdicts[i] = origin.overrule(verdicts[i])
+
+  // A silhouette can't tell leaning on the rim from lying under it.
+  for i, is_cut in find_touching(grid, labels, verdicts.size, filled, rim) {
+    if is_cut { verdicts[i] = :cut }
   }
 
   verdicts.push(:debris)
@@ -99,63 +103,30 @@ pub fn without_rim(grid: Grid, mask: [u8], rim: Size) -> List<u8> {
   List.filled_by(mask.size, at => if is_in_rim(at, grid, rim) { 0 } else { mask[at] })
 }
 
-// Where a region inside the rim lies, and how many of its pixels get no grade if there's no rim.
-type Origin { is_beside_rim: Bool = false, area: Size = 0, in_cut: Size = 0, in_clumps: Size = 0 }
-
-// What the rim leaves of a cut shell or a clump can look like one whole oyster. This goes by half
-// of the region, since a few pixels of a shell that only leans on the band can be the band's.
-fn Origin.overrule(self, verdict: Verdict) -> Verdict {
-  if verdict is :graded(_) and @is_beside_rim and 2 * (@in_cut + @in_clumps) >= @area {
-    if @in_cut >= @in_clumps { :cut } else { :clump }
-  } else {
-    verdict
-  }
-}
-
-// Returns the origins of labels 1 to `count`.
-fn origins_of(
-  grid: Grid,
-  labels: [u32],
-  count: Size,
-  rim: Size,
-  rimless: Division,
-) -> List<Origin> {
+// Returns whether each label from 1 to `count` touches a pixel of the rim that isn't bare.
+fn find_touching(grid: Grid, labels: [u32], count: Size, mask: [u8], rim: Size) -> List<Bool> {
+  require labels.size == grid.size(), mask.size == grid.size()
   claim result.size == count
-  claim every i, origin in result {
-    origin.is_true_of(i + 1, labels, labels.size, grid, rim, rimless)
-  }
+  claim every i, touches in result { touches == touches_rim(i + 1, labels, mask, grid, rim) }
 
-  var origins = List.filled(count, Origin {})
+  var touching = List.filled(count, false)
   for at, label in labels {
-    invariant every i, origin in origins {
-      origin.is_true_of(i + 1, labels, at, grid, rim, rimless)
+    invariant every i, touches in touching {
+      touches == touches_rim(i + 1, labels[..at], mask, grid, rim)
     }
 
-    if label == 0 { continue }
-    verdict = rimless.verdicts[rimless.labels[at] - 1]
-    edit origin = origins[label - 1]
-    origin.is_beside_rim = origin.is_beside_rim or is_in_rim(at, grid, rim + 1)
-    origin.area += 1
-    origin.in_cut += Int(verdict is :cut)
-    origin.in_clumps += Int(verdict is :clump)
+    if label != 0 and has_neighbor_in_rim(at, mask, grid, rim) { touching[label - 1] = true }
   }
 
-  origins
+  touching
 }
 
-// Whether this sums up the label's pixels before `end`.
-spec fn Origin.is_true_of(
-  self,
-  label: Int,
-  labels: [u32],
-  end: Int,
-  grid: Grid,
-  rim: Int,
-  rimless: Division,
-) -> Bool {
-  0 <= end <= labels.size
-    and @is_beside_rim == is_beside(label, labels[..end], grid, rim)
-    and @area == area_of(label, labels[..end])
-    and @in_cut == pixels_in(:cut, label, labels, rimless, end)
-    and @in_clumps == pixels_in(:clump, label, labels, rimless, end)
+fn has_neighbor_in_rim(at: Size, mask: [u8], grid: Grid, rim: Size) -> Bool {
+  proved require at < mask.size and mask.size == grid.size()
+  claim result == is_against_rim(at, mask, grid, rim)
+
+  // Few pixels are near enough for their neighbors to be worth a look.
+  is_in_rim(at, grid, rim + 1)
+    and grid.find_neighbor(at, other => mask[other] != 0 and is_in_rim(other, grid, rim))
+      is not none
 }

@@ -139,20 +139,20 @@ test "a rim that's negative or leaves no pixel is refused, and the labels are le
   expect labels == bare.stale_labels()
 }
 
-test "a shell that lies partly in the rim is graded by the part that's inside" {
-  shell = picture_of(100, 60, [(44.0, 30.0, 40.0, 20.0)])
-  (report, _) = graded(shell, 8)
-  expect counts(report) == (1, 0, 0, 1)
-  expect report.graded == graded_with_no_rim(with_band(shell, 8, 8, value: 0)).0.graded
+test "a shell that lies partly in the rim is cut" {
+  expect counts(graded(picture_of(100, 60, [(44.0, 30.0, 40.0, 20.0)]), 8).0) == (0, 1, 0, 1)
 }
 
-// If the rim were cleared first, the pinhole would open into it, and be a notch.
-test "a pinhole at the rim's border doesn't change a grade" {
+test "a pinhole at the rim's border neither divides a cut shell nor gets it graded" {
   whole = picture_of(60, 40, [(30.0, 12.0, 16.0, 8.0)])
   pierced = whole.without(Oval { x: 30.0, y: F64(each(8..=10)), length: 3.0, width: 3.0 })
-  expect counts(graded(whole, 8).0) == (1, 0, 0, 1)
-  expect graded(pierced, 8).0.graded.map(oyster => oyster.grade)
-    == graded(whole, 8).0.graded.map(oyster => oyster.grade)
+  expect counts(graded(whole, 8).0) == (0, 1, 0, 1)
+  expect counts(graded(pierced, 8).0) == (0, 1, 0, 1)
+}
+
+test "a speck that touches the rim's pixel at a corner is cut, and isn't debris" {
+  (report, _) = graded(Picture.parse("#.....\n.#..#.\n......"), 1)
+  expect counts(report) == (0, 1, 0, 2) and report.cut[0].label == 2
 }
 
 test "a shell that runs through the rim to the picture's edge is still cut" {
@@ -162,16 +162,16 @@ test "a shell that runs through the rim to the picture's edge is still cut" {
   expect counts(report) == (0, 1, 0, 1)
 }
 
-test "an oyster that leans on such a shell is still graded" {
-  pair = picture_of(110, 100, [(30.0, 30.0, 40.0, 20.0), (44.0, 68.0, 40.0, 20.0)])
-  expect counts(graded(pair, 8).0) == (1, 1, 0, 1)
+test "an oyster that leans on such a shell is graded, unless its own tip is in the rim" {
+  (x, expected) = each((48.0, (1, 1, 0, 1)), (44.0, (0, 2, 0, 1)))
+  pair = picture_of(110, 100, [(30.0, 30.0, 40.0, 20.0), (x, 68.0, 40.0, 20.0)])
+  expect counts(graded(pair, 8).0) == expected
 }
 
-test "a shell that leans on the band at a convincing neck is graded" {
-  shell = picture_of(110, 100, [(55.0, 40.0, 30.0, 20.0)])
-  (report, _) = graded(with_band(shell, 20, 20), 20)
-  expect counts(report) == (1, 0, 0, 1)
-  expect report.graded[0].grade == graded_with_no_rim(shell).0.graded[0].grade
+test "a shell that leans on the band is cut, even at a convincing neck" {
+  tray = with_band(picture_of(110, 100, [(55.0, 40.0, 30.0, 20.0)]), 20, 20)
+  expect counts(graded_with_no_rim(tray).0) == (1, 1, 0, 0)
+  expect counts(graded(tray, 20).0) == (0, 1, 0, 1)
 }
 
 // With no rim, the middle one touches the band's region in two places, and is joined to it.
@@ -182,10 +182,10 @@ test "a shell that's clear of the rim is graded, whatever the band does to its n
   expect counts(graded(tray, 40).0) == (1, 2, 0, 1)
 }
 
-test "a clump whose notches are in the rim is still a clump" {
+test "a clump whose notches are in the rim is cut" {
   cross = picture_of(160, 160, [(45.0, 80.0, 40.0, 15.0), (25.0, 80.0, 15.0, 40.0)])
   expect counts(graded_with_no_rim(with_band(cross, 42, 42, value: 0)).0) == (1, 0, 0, 0)
-  expect counts(graded(cross, 42).0) == (0, 0, 1, 1)
+  expect counts(graded(cross, 42).0) == (0, 1, 0, 1)
 }
 
 fn cut_areas(report: Report) -> List<Int> { report.cut.map(region => Int(region.area)) }
@@ -239,12 +239,22 @@ fn margin(at: Size, grid: Grid) -> Int {
   min(min(x, grid.width - 1 - x), min(y, grid.height - 1 - y))
 }
 
-// Works out the whole answer by NOTES.md, from two calls with no rim.
+// Works out the whole answer by NOTES.md, from a call with no rim.
 fn expect_answer_by_the_rules(picture: Picture, rim: Int, mm_per_pixel: F64) {
   (grid, filled) = (picture.grid, picture.with_pinholes_filled())
-  (rimless, rimless_labels) = graded_with_no_rim(filled, mm_per_pixel)
   (inside, inside_labels) = graded_with_no_rim(with_band(filled, rim, rim, value: 0), mm_per_pixel)
-  (rimless_rows, inside_rows) = (rows(rimless), rows(inside))
+  inside_rows = rows(inside)
+
+  var touched = Set<u32>()
+  for at, pixel in filled.pixels {
+    if pixel == 0 or margin(at, grid) >= rim { continue }
+    (x, y) = (at % grid.width, at / grid.width)
+    for row in max(y - 1, 0)..min(y + 2, grid.height) {
+      for column in max(x - 1, 0)..min(x + 2, grid.width) {
+        touched.add(inside_labels[row * grid.width + column])
+      }
+    }
+  }
 
   // A Map keeps the order in which the scan meets its keys. The rim's pixels are under 0.
   var shell_pixels = Map<u32, List<Size>>()
@@ -255,14 +265,7 @@ fn expect_answer_by_the_rules(picture: Picture, rim: Int, mm_per_pixel: F64) {
   var expected_labels = List.filled(grid.size(), u32(0)), expected_rows = List<(Region, Verdict)>()
   for inside_label, pixels in shell_pixels {
     var verdict = if inside_label == 0 { Verdict.debris } else { inside_rows[inside_label - 1].1 }
-    if verdict is :graded(_) {
-      own = List.filled_by(grid.size(), at => at).filter(at => inside_labels[at] == inside_label)
-      was = own.map(at => rimless_rows[rimless_labels[at] - 1].1)
-      (cut, clumped) = (was.count(it => it is :cut), was.count(it => it is :clump))
-      if own.any(at => margin(at, grid) == rim) and cut + clumped >= own.size - cut - clumped {
-        verdict = if clumped > cut { :clump } else { :cut }
-      }
-    }
+    if inside_label != 0 and touched.has(inside_label) { verdict = :cut }
 
     region = Region {
       label: u32(expected_rows.size + 1),
