@@ -15,7 +15,7 @@ refuses() {
   message=$1
   shift
   status=0
-  said=$($out/grade_tray "$@" 2>&1) || status=$?
+  said=$("$out/grade_tray" "$@" 2>&1) || status=$?
   test "$status $said" = "1 grade_tray: $message" || { echo "got $status $said"; exit 1; }
 }
 
@@ -161,3 +161,24 @@ for rim in -1 40 99999999999999999999; do refuses "$bad_rim" --rim $rim $f 0.25;
 for rim in 1.5 wide ""; do refuses "the rim isn't a whole number" --rim "$rim" $f 0.25; done
 refuses "$bad_rim" --lot --rim -1
 refuses "tray 2 ($f): $bad_rim" --lot --rim 40 $g 0.25 $f 0.25
+
+# The caller runs in a folder of its own here, so that any file that it makes or changes shows.
+out=$PWD/$out
+rm -rf "$out/files"
+mkdir "$out/files"
+cd "$out/files"
+cp ../small.pgm a.pgm
+cp ../x.pgm b.pgm
+ln -s a.pgm soft.ppm
+
+before=$(cksum ./*)
+for name in b.pgm a.pgm soft.ppm; do
+  refuses "the picture would overwrite a mask" a.pgm 0.25 $name
+done
+
+refuses "the picture's name can't begin with --" a.pgm 0.25 --rim=8
+test "$(cksum ./*)" = "$before"
+
+../grade_tray b.pgm 0.25 out.ppm > /dev/null
+../grade_tray a.pgm 0.25 out.ppm > /dev/null
+test "$(wc -c < out.ppm)" -eq $((11 + 7 * 3 * 3))
