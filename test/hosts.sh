@@ -182,3 +182,29 @@ test "$(cksum ./*)" = "$before"
 ../grade_tray b.pgm 0.25 out.ppm > /dev/null
 ../grade_tray a.pgm 0.25 out.ppm > /dev/null
 test "$(wc -c < out.ppm)" -eq $((11 + 7 * 3 * 3))
+
+# Whatever the arguments are, no mask changes, and a refusal only says why.
+ln a.pgm hard.ppm
+ln -s soft.ppm chain.ppm
+printf P5 > stub
+printf P > note
+: > empty
+masks=$(cksum a.pgm b.pgm stub)
+for options in "" "--rim 1" --lot; do
+  for tray in "a.pgm 4" "soft.ppm 4" "a.pgm 0" "stub 4"; do
+    for name in * ../files/b.pgm /dev/stdin /dev/null new.ppm -- --lot "b.pgm 4"; do
+      before=$(cksum ./*) status=0
+      ../grade_tray $options $tray $name < b.pgm > ../report.txt 2> ../why.txt || status=$?
+      test "$(cksum a.pgm b.pgm stub)" = "$masks" || { echo "$options $tray $name spoiled a mask"; exit 1; }
+      test $status = 0 && continue
+      test $status = 1 -a -s ../why.txt -a ! -s ../report.txt -a "$(cksum ./*)" = "$before" \
+        || { echo "$options $tray $name wasn't refused cleanly"; exit 1; }
+    done
+  done
+done
+
+# Any other file is still drawn over, and a pipe isn't read.
+for name in note empty ./--name; do
+  ../grade_tray a.pgm 4 $name > /dev/null
+  ../grade_tray a.pgm 4 /dev/fd/3 3>&1 > /dev/null | cmp - $name
+done
