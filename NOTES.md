@@ -17,7 +17,7 @@ None.
 11. Every shell in the head count comes from exactly one region, so the regions add up to their tray, and the trays to the lot.
 12. Cut shells and clumps never get a size grade, and never move the lot's size figures.
 13. Trays that were graded with different settings are never mixed in a lot.
-14. A refusal never spoils what we've gathered so far.
+14. A refusal never spoils a mask, a record or anything else that we've gathered so far.
 15. The rim's region never gets a size grade, and adds nothing to a head count.
 16. With no rim, or a rim of 0, every answer is as it was before there were rims, and as fast.
 
@@ -47,3 +47,4 @@ Rules 3 to 5 and 9 hold only as far as the silhouette shows the shells. It may n
 - Settings are the same only if every number in them is equal, even one that would have changed no grade.
 - A count is too large to give from 2^63 up. The lot's own typical area is too large if no double holds it, and is given as 0 if it's too small for one.
 - Trays are numbered from 0 in the library, and named by their files in the small caller. If several are at fault, a refusal names the first.
+- The small caller won't draw over an ordinary file that it can't read, since that may be a mask.

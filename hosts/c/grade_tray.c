@@ -8,6 +8,7 @@
 #include <stdio.h>
 #include <stdlib.h>
 #include <string.h>
+#include <sys/stat.h>
 
 static const char usage[] =
     "usage: grade_tray [--rim PIXELS] MASK.pgm MM_PER_PIXEL [PICTURE.ppm]\n"
@@ -97,6 +98,20 @@ typedef struct { uint8_t red, green, blue; } Color;
 
 static void paint(Color *palette, oysters_RegionList regions, Color color) {
   for (size_t i = 0; i < regions.size; i++) palette[regions.data[i].label] = color;
+}
+
+// A mask or an option can end up in the picture's place by a slip.
+static void check_picture_path(const char *path) {
+  if (!strncmp(path, "--", 2)) die("the picture's name can't begin with --");
+
+  // Only an ordinary file is read, since a pipe or a terminal would keep us waiting.
+  struct stat status;
+  if (stat(path, &status) || !S_ISREG(status.st_mode)) return;
+
+  FILE *file = fopen(path, "rb");
+  if (file && getc(file) == 'P' && getc(file) == '5') die("the picture would overwrite a mask");
+  if (!file || ferror(file)) die("can't tell whether the picture would overwrite a mask");
+  fclose(file);
 }
 
 // Oysters are blues and greens, cut shells gray, clumps red and debris black.
@@ -292,6 +307,7 @@ int main(int argc, char **argv) {
   }
 
   if (argc < 3 || argc > 4) die(usage);
+  if (argc == 4) check_picture_path(argv[3]);
 
   double mm_per_pixel = parse_number(argv[2], "the scale isn't a number");
   oysters_Mask mask = read_mask(argv[1]);
