@@ -22,6 +22,9 @@ refuses() {
 compile test_api
 $out/test_api
 
+compile test_damage
+$out/test_damage
+
 compile test_accuracy
 $out/test_accuracy
 
