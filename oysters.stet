@@ -348,7 +348,7 @@ export fn summarize_lot(
 ) -> Summary fails LotProblem {
   spec rule = count_rule.typical_of(trays, typical_area_mm2)
 
-  // No tray gets in with other settings, a bad scale or an impossible oyster.
+  // No tray gets in with other settings, a bad scale or a damaged record.
   claim if succeeds {
     settings.are_sound() and every tray in trays { tray.belongs(settings) }
   }

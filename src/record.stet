@@ -40,12 +40,14 @@ pub spec fn TrayRecord.has_good_scale(self) -> Bool {
 }
 
 pub spec fn TrayRecord.is_intact(self, settings: Settings) -> Bool {
-  every oyster in @report.graded {
-    1 <= oyster.region.area < 1 << 32
-      and oyster.grade.length_mm > 0.0
-      and not settings.rules_out(oyster.grade.length_mm)
-      and falls_in(oyster.grade.length_mm, oyster.grade.size, settings.grade_starts_mm)
-  }
+  @report.label_count >= 0
+    and (every region in @report.regions() { 1 <= region.area < 1 << 32 })
+    and every oyster in @report.graded {
+      oyster.grade.length_mm > 0.0
+        and not settings.rules_out(oyster.grade.length_mm)
+        and falls_in(oyster.grade.length_mm, oyster.grade.size, settings.grade_starts_mm)
+        and Int(oyster.grade.shape) < 3
+    }
 }
 
 pub spec fn TrayRecord.belongs(self, settings: Settings) -> Bool {

@@ -83,9 +83,55 @@ static void test_reported_damage(void) {
   assert(count_with_shape(7) == DAMAGED);
 }
 
+static void try_integer(int64_t value) {
+  oysters_Oyster *oyster = report->graded.data;
+  oysters_Region *regions[] = {&oyster->region, report->cut.data, report->clumps.data, report->debris.data};
+  for (int i = 0; i < 4; i++) {
+    assert((count_with(&regions[i]->area, value) == DAMAGED) == (value < 1 || value > UINT32_MAX));
+  }
+
+  assert(count_with(&oyster->grade.size, value) == (value == 2 ? 6 : DAMAGED));
+  assert(count_with(&report->label_count, value) == (value >= 0 ? 6 : DAMAGED));
+}
+
+static void test_just_what_is_impossible_is_refused(void) {
+  for (int bit = 0; bit < 64; bit++) {
+    for (int step = -1; step <= 1; step++) {
+      try_integer((1ULL << bit) + step);
+      try_integer(-(1ULL << bit) + step);
+    }
+  }
+
+  for (int shape = 0; shape < 256; shape++) assert(count_with_shape(shape) == (shape < 3 ? 6 : DAMAGED));
+}
+
+static void try_every_byte(void *start, size_t size) {
+  for (uint8_t *byte = start; size--; byte++) {
+    // The last step brings the byte back to what it was.
+    for (int step = 0; step < 256; step++) {
+      ++*byte;
+      int64_t total = count();
+      assert(total == DAMAGED || total >= 4);  // Each tray has an oyster and a clump.
+    }
+
+    assert(count() == 6);
+  }
+}
+
+// This goes by bytes so that it covers fields that are added later.
+static void test_no_value_aborts(void) {
+  try_every_byte(&report->label_count, sizeof report->label_count);
+  try_every_byte(report->graded.data, sizeof(oysters_Oyster));
+  try_every_byte(report->cut.data, sizeof(oysters_Region));
+  try_every_byte(report->clumps.data, sizeof(oysters_Region));
+  try_every_byte(report->debris.data, sizeof(oysters_Region));
+}
+
 int main(void) {
   for (int i = 0; i < 2; i++) lot[i] = record();
   assert(count() == 6);
   test_reported_damage();
+  test_just_what_is_impossible_is_refused();
+  test_no_value_aborts();
   for (int i = 0; i < 2; i++) oysters_drop_TrayRecord(&lot[i]);
 }
