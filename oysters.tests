@@ -35,8 +35,8 @@ test "touching oysters are each graded" {
   expect counts(report) == (2, 0, 0, 0)
 
   (long, round) = (report.graded[0], report.graded[1])
-  expect long.grade.size == 4 and long.grade.shape == :long
-  expect round.grade.size == 1 and round.grade.shape == :round
+  expect long.grade.size == 4 and long.grade.shape == Shape.long.number()
+  expect round.grade.size == 1 and round.grade.shape == Shape.round.number()
   expect (long.grade.length_mm - 35.0).abs() <= 0.5 and (long.grade.width_mm - 14.0).abs() <= 0.5
   expect (round.region.center_x - 65.0).abs() <= 0.5 and (round.region.center_y - 50.0).abs() <= 0.5
 }
@@ -164,7 +164,7 @@ fn with_hole(take picture: Picture, x: Int, y: Int, side: Int = 1) -> Picture {
 fn size_table(report: Report) -> List<(u32, Int, Text, Int, Shape)> {
   report.graded.map(oyster => {
     (region, grade) = (oyster.region, oyster.grade)
-    (region.label, Int(region.area), grade.length_mm.to_fixed(2), Int(grade.size), grade.shape)
+    (region.label, region.area, grade.length_mm.to_fixed(2), grade.size, Shape.all[grade.shape])
   })
 }
 

@@ -91,6 +91,11 @@ pub spec fn Settings.rules_out(self, length_mm: F64) -> Bool {
 
 pub type Shape = round | oval | long
 
+// Shapes are numbered from 0 to this one. Exporting it also gives C the names of all three.
+export const last_shape = Shape.long
+
+pub fn Shape.number(self) -> u8 { u8(Int(self)) }
+
 // What's known of one whole oyster.
 pub data Grade {
   // The greatest distance across the shell.
@@ -98,8 +103,9 @@ pub data Grade {
   // The narrowest slot that its silhouette would pass through.
   width_mm: F64,
   // How many of `grade_starts_mm` its length has reached.
-  size: Size,
-  shape: Shape,
+  size: Int,
+  // The number of its Shape.
+  shape: u8,
 }
 
 // Whether the shape is that of the reported length over the reported width. It's chosen in pixels,
@@ -108,7 +114,7 @@ pub data Grade {
 pub spec fn Grade.shape_matches(self, mm_per_pixel: F64, settings: Settings) -> Bool {
   elongation = @length_mm / @width_mm
   if 1e-9 <= mm_per_pixel <= 1e9 and 1e-9 <= @length_mm <= 1e9 and 1e-9 <= @width_mm <= 1e9 {
-    @shape.allows(elongation * (1.0 - 1e-12), elongation * (1.0 + 1e-12), settings)
+    @shape_allows(elongation * (1.0 - 1e-12), elongation * (1.0 + 1e-12), settings)
   }
 }
 
@@ -120,9 +126,10 @@ pub spec fn Grade.is_consistent(self, mm_per_pixel: F64, settings: Settings) -> 
     and not settings.rules_out(@length_mm)
 }
 
-// Whether `high` has reached the start of this shape, and `low` hasn't reached that of the next.
-spec fn Shape.allows(self, low: F64, high: F64, settings: Settings) -> Bool {
-  match self {
+// Whether `high` has reached the start of its shape, and `low` hasn't reached that of the next.
+spec fn Grade.shape_allows(self, low: F64, high: F64, settings: Settings) -> Bool {
+  shape = Shape.all.get(@shape) else return false
+  match shape {
     :round => not low >= settings.oval_elongation
     :oval => high >= settings.oval_elongation and not low >= settings.long_elongation
     :long => high >= settings.long_elongation
@@ -155,7 +162,7 @@ pub spec fn Verdict.suits(
         and identical(grade.length_mm, length_mm)
         and identical(grade.width_mm, measures.width * mm_per_pixel)
         and falls_in(length_mm, grade.size, settings.grade_starts_mm)
-        and grade.shape.allows(elongation, elongation, settings)
+        and grade.shape_allows(elongation, elongation, settings)
     }
   }
 }
@@ -195,7 +202,7 @@ pub fn judge(
     length_mm,
     width_mm: measures.width * mm_per_pixel,
     size: size_grade(length_mm, settings.grade_starts_mm),
-    shape: shape_of(measures.length / measures.width, settings),
+    shape: shape_of(measures.length / measures.width, settings).number(),
   })
 }
 

@@ -5,7 +5,7 @@ fn verdict_on(length: F64, width: F64, notch_depth: F64 = 0.0, solidity: F64 = 1
 
 test "a whole oyster is graded in millimeters" {
   expect verdict_on(50.0, 30.0)
-    == :graded(Grade { length_mm: 25.0, width_mm: 15.0, size: 3, shape: :oval })
+    == :graded(Grade { length_mm: 25.0, width_mm: 15.0, size: 3, shape: Shape.oval.number() })
 }
 
 test "a length on a limit gets the larger grade" {
@@ -23,7 +23,7 @@ test "an elongation on a limit gets the longer shape" {
 test "a shell that's exactly on a limit gets the longer shape at any scale" {
   measures = Measures { length: 65.0, width: 50.0, notch_depth: 0.0, solidity: 1.0 }
   verdict = judge(measures, false, F64(each(7..100)) / 100.0, Settings {})
-  expect verdict is :graded(grade) and grade.shape == :oval
+  expect verdict is :graded(grade) and grade.shape == Shape.oval.number()
 }
 
 test "what's too short is debris, and what's too long is a clump" {

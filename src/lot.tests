@@ -232,7 +232,7 @@ fn made_up(
 fn made_up_grade(area: Int) -> Grade {
   length_mm = 4.0 + F64(area * 37 % 760) / 10.1
   size = [10.0, 15.0, 20.0, 30.0, 45.0].count(start => start <= length_mm)
-  Grade { length_mm, width_mm: 3.0, size, shape: Shape.all[area % 3] }
+  Grade { length_mm, width_mm: 3.0, size, shape: u8(area % 3) }
 }
 
 test "half a shell rounds up, at any scale" {
@@ -311,8 +311,9 @@ test "a lot's figures are those of a plain model" (seed: u32, given_tenths: u8?)
 
   graded = trays.flat_map(tray => tray.report.graded.map(oyster => oyster.grade))
   for size, (round, oval, long) in size_table(summary) {
-    expect [round, oval, long]
-      == Shape.all.map(shape => graded.count(grade => grade.size == size and grade.shape == shape))
+    expect [round, oval, long] == Shape.all.map(
+      shape => graded.count(grade => grade.size == size and grade.shape == shape.number())
+    )
   }
 
   expect summary.lengths == sizes.describe(graded.map(grade => grade.length_mm).sorted())

@@ -2,7 +2,7 @@
 
 import ./grading { BadSetting, Grade, Settings, falls_in }
 import ./grid { max_pixels }
-import ./report { Oyster, Report }
+import ./report { Region, Report }
 
 // All that a lot needs of one tray. It points into nothing that the tray was graded from.
 pub data TrayRecord {
@@ -24,7 +24,8 @@ pub type LotProblem =
   | bad_scale(Size)
   // The tray wasn't graded with the lot's settings.
   | other_settings(Size)
-  // The tray has a graded oyster whose area, length or size grade can't be right.
+  // A region's area, an oyster's length, size grade or shape, or the number of labels is
+  // impossible.
   | damaged_record(Size)
   // The typical area that was given isn't a finite number above 0.
   | bad_typical_area
@@ -46,7 +47,7 @@ pub spec fn TrayRecord.is_intact(self, settings: Settings) -> Bool {
       oyster.grade.length_mm > 0.0
         and not settings.rules_out(oyster.grade.length_mm)
         and falls_in(oyster.grade.length_mm, oyster.grade.size, settings.grade_starts_mm)
-        and Int(oyster.grade.shape) < 3
+        and oyster.grade.shape < 3
     }
 }
 
@@ -54,19 +55,31 @@ pub spec fn TrayRecord.belongs(self, settings: Settings) -> Bool {
   @has_good_scale() and @settings == settings.numbers() and @is_intact(settings)
 }
 
-// The caller holds the records, and may have read them back from its own files.
+// The caller holds the records, and may have read them back from its own files. A value from C that
+// doesn't fit its type aborts before it gets here, so a record has no ranged types or variants.
 pub fn TrayRecord.check(self, at: Size, settings: Settings) fails LotProblem {
   proved require settings.are_sound()
   claim succeeds == @belongs(settings)
 
   if not 0.0 < @mm_per_pixel < F64.infinity() { fail :bad_scale(at) }
   if @settings != settings.numbers() { fail :other_settings(at) }
-  if not @report.graded.all(oyster => is_possible(oyster, settings)) { fail :damaged_record(at) }
+  if not is_possible(@report, settings) { fail :damaged_record(at) }
 }
 
-fn is_possible(oyster: Oyster, settings: Settings) -> Bool {
-  0 < oyster.region.area <= max_pixels
-    and oyster.grade.length_mm > 0.0
-    and settings.min_length_mm <= oyster.grade.length_mm <= settings.max_length_mm
-    and oyster.grade.size == grading.size_grade(oyster.grade.length_mm, settings.grade_starts_mm)
+fn is_possible(report: Report, settings: Settings) -> Bool {
+  report.label_count >= 0
+    and report.graded.all(oyster => fits_a_picture(oyster.region))
+    and report.cut.all(fits_a_picture)
+    and report.clumps.all(fits_a_picture)
+    and report.debris.all(fits_a_picture)
+    and report.graded.all(oyster => is_possible_grade(oyster.grade, settings))
+}
+
+fn fits_a_picture(region: Region) -> Bool { 0 < region.area <= max_pixels }
+
+fn is_possible_grade(grade: Grade, settings: Settings) -> Bool {
+  grade.length_mm > 0.0
+    and settings.min_length_mm <= grade.length_mm <= settings.max_length_mm
+    and grade.size == grading.size_grade(grade.length_mm, settings.grade_starts_mm)
+    and grade.shape <= grading.last_shape.number()
 }

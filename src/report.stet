@@ -8,7 +8,7 @@ import ./tally { Tally, area_of, tally_labels }
 pub data Region {
   label: u32,
   // How many pixels have the label.
-  area: Size,
+  area: Int,
   // Their mean column and row, where the top left pixel is at 0, 0.
   center_x: F64,
   center_y: F64,
@@ -20,7 +20,7 @@ pub data Oyster { region: Region, grade: Grade }
 // Every label is in exactly one of the four lists, and each list is in order of label.
 pub data Report {
   // Labels run from 1 to this.
-  label_count: Size = 0,
+  label_count: Int = 0,
   // The size table, which has the whole, single oysters.
   graded: List<Oyster> = [],
   // Whatever touches the picture's edge, or a pixel of the rim that isn't bare.

@@ -188,7 +188,7 @@ test "a clump whose notches are in the rim is cut" {
   expect counts(graded(cross, 42).0) == (0, 1, 0, 1)
 }
 
-fn cut_areas(report: Report) -> List<Int> { report.cut.map(region => Int(region.area)) }
+fn cut_areas(report: Report) -> List<Int> { report.cut.map(region => region.area) }
 
 test "a thin shell that runs under the band to the picture's edge is cut" {
   (report, _) = graded(with_band(picture_of(320, 240, [(60.0, 120.0, 60.0, 10.0)]), 20, 20), 20)

@@ -15,7 +15,7 @@ pub spec fn ShapeCounts.of(self, shape: Shape) -> Int {
 }
 
 pub spec fn count_of(size: Int, shape: Shape, grades: [Grade]) -> Int {
-  grades.count(grade => grade.size == size and grade.shape == shape)
+  grades.count(grade => grade.size == size and grade.shape == shape.number())
 }
 
 pub fn count_by_grade(grades: [Grade], size_count: Size) -> List<ShapeCounts> {
@@ -26,7 +26,7 @@ pub fn count_by_grade(grades: [Grade], size_count: Size) -> List<ShapeCounts> {
 
   var rows = List.filled(size_count, ShapeCounts {})
   for grade in grades {
-    match grade.shape {
+    match Shape.all[grade.shape] {
       :round => rows[grade.size].round += 1
       :oval => rows[grade.size].oval += 1
       :long => rows[grade.size].long += 1
