@@ -168,6 +168,17 @@ fn size_table(report: Report) -> List<(u32, Int, Text, Int, Shape)> {
   })
 }
 
+test "100 pixels at 0.29 mm reach a limit of 29 mm" {
+  (settings, size) = each(
+    (Settings { grade_starts_mm: [10.0, 20.0, 29.0] }, 3),
+    (Settings { min_length_mm: 29.0, grade_starts_mm: [30.0] }, 0),
+  )
+  picture = Picture.of_ovals(140, 80, [oval(69.5, 40.0, 49.5, 20.0)])
+  var labels = picture.stale_labels()
+  report = grade_tray(mask_of(picture), 0.29, settings, edit labels)
+  expect report.graded.map(oyster => (oyster.grade.length_mm, oyster.grade.size)) == [(29.0, size)]
+}
+
 // Alone, the first is 14.25 mm long, and grade 2 starts at 15.
 test "an oyster isn't put in a larger grade by the one that it touches" {
   pair = Picture.of_ovals(110, 130, [oval(45.0, 45.0, 27.0, 28.0), oval(72.0, 93.0, 26.0, 27.0)])

@@ -126,6 +126,13 @@ lot_says "lot: 0 graded + 0 in clumps + 0 cut = 0" --typical-area 100
 lot_says "lengths in mm: shortest 9.999, median 9.999, mean 9.999, longest 9.999, deviation 0.000" \
   $out/small.pgm 3.3333
 
+# This one is 57 pixels long, so exactly 17.1 mm.
+ovals 100 60  50 30 28 15 > $out/tenth.pgm
+length=$($out/grade_tray $out/tenth.pgm 0.3 | awk '$1 == "oyster" { print $6 }')
+test "$length" = 17.1 || { echo "got $length"; exit 1; }
+lot_says "lengths in mm: shortest 17.100, median 17.100, mean 17.100, longest 17.100, deviation 0.000" \
+  $out/tenth.pgm 0.3
+
 for area in 0 -1 inf nan; do
   refuses "the typical area has to be finite and above 0" --lot --typical-area $area $p 0.25 $x 0.25
 done
