@@ -18,6 +18,13 @@ test "a single pixel has a length and a width" {
   expect measures.length == 1.0 and 0.7 < measures.width < 0.71 and measures.notch_depth == 0.0
 }
 
+// A length that's a whole number of pixels has to be exact, or it could miss a grade's limit.
+test "a whole number of pixels is measured exactly, even on a slant" (m: u8, n: u8, times: u8) {
+  (a, b, k) = (Int(m), Int(n), Int(times))
+  far = Point { x: k * (a * a - b * b), y: k * 2 * a * b }
+  expect longest_span([Point { x: 0, y: 0 }, far]) == F64(k * (a * a + b * b))
+}
+
 test "the two deepest notches count, and a hole isn't one" {
   measures = measures_of(Picture.parse("""
     ##.##.####

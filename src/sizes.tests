@@ -41,3 +41,12 @@ test "the figures are those of the plain formulas" (drawn: List<u16>) {
     expect (figures.deviation_mm - deviation).abs() <= 1e-11
   }
 }
+
+// Dividing two whole numbers gives the float that's nearest to their exact quotient.
+test "the median and the mean are those of the exact decimals" (drawn: List<u16>) {
+  thousandths = drawn.map(extra => 4000 + Int(extra)).sorted()
+  figures = describe(thousandths.map(length => F64(length) / 1000.0)) else return
+  count = thousandths.size
+  expect figures.median_mm == F64(thousandths[(count - 1) / 2] + thousandths[count / 2]) / 2000.0
+  expect figures.mean_mm == F64(thousandths.sum()) / F64(1000 * count)
+}

@@ -133,6 +133,26 @@ test "$length" = 17.1 || { echo "got $length"; exit 1; }
 lot_says "lengths in mm: shortest 17.100, median 17.100, mean 17.100, longest 17.100, deviation 0.000" \
   $out/tenth.pgm 0.3
 
+# Prints ten-thousandths of a millimeter, rounded down to a tenth or a thousandth.
+tenths() { printf %d.%d $(($1 / 10000)) $(($1 / 1000 % 10)); }
+thousandths() { printf %d.%03d $(($1 / 10000)) $(($1 / 10 % 1000)); }
+
+# At any scale, what's printed is the exact figure rounded down. The oyster is 3 pixels by 1.
+for a in $(seq 20000 1000 260000) $(seq 20010 1330 260000); do
+  row=$($out/grade_tray $out/small.pgm "$(thousandths $a)" | awk '$1 == "oyster" { print $6, $7 }')
+  test "$row" = "$(tenths $((3 * a))) $(tenths $a)" || { echo "got $row at $(thousandths $a)"; exit 1; }
+
+  b=$((a + 2000))
+  $out/grade_tray --lot $out/small.pgm "$(thousandths $a)" $out/small.pgm "$(thousandths $b)" > $out/lot.txt
+  middle=$(thousandths $((3 * (a + b) / 2)))
+  line="shortest $(thousandths $((3 * a))), median $middle, mean $middle, longest $(thousandths $((3 * b))),"
+  grep -qF "$line" $out/lot.txt || { echo "no $line in"; cat $out/lot.txt; exit 1; }
+done
+
+# A figure that's under a tenth by as little as a double can be is still rounded down.
+row=$($out/grade_tray $out/small.pgm 3.5999999999999996 | awk '$1 == "oyster" { print $6, $7 }')
+test "$row" = "10.7 3.5" || { echo "got $row"; exit 1; }
+
 for area in 0 -1 inf nan; do
   refuses "the typical area has to be finite and above 0" --lot --typical-area $area $p 0.25 $x 0.25
 done
