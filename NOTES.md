@@ -9,7 +9,7 @@ None.
 3. A shell that's cut by the picture's edge never gets a size grade. Nor does any region that touches that edge, or a pixel of the rim that isn't bare.
 4. A clump that can't be split never gets a size grade.
 5. A dividing line stays only at a convincing neck, so one oyster isn't counted as two.
-6. An oyster's size grade is the one that its length falls in.
+6. An oyster's size grade is the one that its length falls in. One that's exactly on a grade's limit gets the larger grade.
 7. A call that's refused leaves my label image as it was.
 8. A pinhole never changes how shells are divided or graded.
 9. A clump doesn't spread across the tray through shells that only touch.
@@ -19,7 +19,7 @@ None.
 13. Trays that were graded with different settings are never mixed in a lot.
 14. A refusal never spoils a mask, a record or anything else that we've gathered so far.
 15. The rim's region never gets a size grade, and adds nothing to a head count.
-16. With no rim, or a rim of 0, every answer is as it was before there were rims, and as fast.
+16. With no rim, or a rim of 0, every answer is as it would be if the library had no rims, and as fast.
 
 Rules 3 to 5 and 9 hold only as far as the silhouette shows the shells. It may not give a clump away, a hole that's larger than a pinhole passes for a gap between shells, and a gap that's a pinhole passes for shell.
 
@@ -37,10 +37,12 @@ Rules 3 to 5 and 9 hold only as far as the silhouette shows the shells. It may n
 - Lines between two regions are one contact if the upright boxes around them come within a pixel of each other.
 - Notches under the same straight side of a region's convex hull count as one, the deepest.
 - A region that fills less than three quarters of its convex hull, with its pinholes filled, is a clump.
-- A length or an elongation that's exactly on a grade's limit gets the larger grade.
+- An elongation that's exactly on a limit gets the longer shape.
+- A length or width that isn't a whole number of pixels also means its shortest decimal, so 7.2 pixels at 0.75 mm are 5.4 mm.
 - The shape is chosen in pixels, so the scale never changes it. On a limit, the reported length over the reported width can round to the other side of it.
 - A picture has at least one pixel and fewer than 2^32, since labels have 32 bits.
 - A lot's sizes come from its graded oysters alone. The median of an even number is the mean of the middle two, and the deviation divides by their number. With no graded oyster the lengths are absent.
+- A lot's median and mean are worked out exactly from the lengths' shortest decimals, and then rounded once.
 - A region's area is its reported pixels times the square of its own tray's scale. The typical shell's is the one given, or else the mean of the whole lot's graded oysters. With neither, there's no head count.
 - A graded oyster counts as one, and debris as none. A clump or a cut region counts as its area over the typical shell's, to the nearest whole number with halves up, and a clump as at least one.
 - Areas are worked out exactly, from the shortest decimals that give the scales and the typical area. So 250 pixels at 0.3 mm are exactly two and a half shells of 9 mm², and count 3.

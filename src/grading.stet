@@ -1,5 +1,8 @@
 // Decides whether a region is one whole oyster, and if so what its grades are.
 
+part proofs/grading
+
+import ./decimals
 import ./outline { Measures }
 
 // The farm's limits. Start from `default_settings`, and change the ones that you need to.
@@ -146,7 +149,7 @@ pub spec fn Verdict.suits(
   mm_per_pixel: F64,
   settings: Settings,
 ) -> Bool {
-  length_mm = measures.length * mm_per_pixel
+  length_mm = decimals.product(measures.length, mm_per_pixel)
   elongation = measures.length / measures.width
   is_short = length_mm < settings.min_length_mm
   is_clump = length_mm > settings.max_length_mm
@@ -160,7 +163,7 @@ pub spec fn Verdict.suits(
     :graded(grade) => {
       not (touches_edge or is_short or is_clump)
         and identical(grade.length_mm, length_mm)
-        and identical(grade.width_mm, measures.width * mm_per_pixel)
+        and identical(grade.width_mm, decimals.product(measures.width, mm_per_pixel))
         and falls_in(length_mm, grade.size, settings.grade_starts_mm)
         and grade.shape_allows(elongation, elongation, settings)
     }
@@ -193,18 +196,36 @@ pub fn judge(
   // Nothing is known about the part that's outside the picture, however small the rest is.
   if touches_edge { return :cut }
 
-  length_mm = measures.length * mm_per_pixel
+  length_mm = in_mm(measures.length, mm_per_pixel)
   if length_mm < settings.min_length_mm { return :debris }
   if length_mm > settings.max_length_mm { return :clump }
   if is_notched(measures, settings) or measures.solidity < min_solidity { return :clump }
 
+  width_mm = in_mm(measures.width, mm_per_pixel)
+  proof scaling_keeps_elongation(measures, length_mm, width_mm, mm_per_pixel)
   :graded(Grade {
     length_mm,
-    width_mm: measures.width * mm_per_pixel,
+    width_mm,
     size: size_grade(length_mm, settings.grade_starts_mm),
     shape: shape_of(measures.length / measures.width, settings).number(),
   })
 }
+
+// Multiplying the floats could leave a length that's exactly on a limit just below it.
+fn in_mm(pixels: F64, mm_per_pixel: F64) -> F64 {
+  mm = decimals.product(pixels, mm_per_pixel)
+
+  // The claim on shapes rests on this, and no proof can see that a float is near its decimal.
+  if is_ordinary(mm_per_pixel) and is_ordinary(mm) and not is_near(pixels, mm / mm_per_pixel) {
+    panic("a size moves only by rounding")
+  }
+
+  mm
+}
+
+fn is_ordinary(mm: F64) -> Bool { 1e-9 <= mm <= 1e9 }
+
+fn is_near(a: F64, b: F64) -> Bool { b * (1.0 - 1e-14) <= a <= b * (1.0 + 1e-14) }
 
 // Anything hollower isn't one shell, however smooth it is outside. It may be an elastic band.
 const min_solidity = 0.75

@@ -1,6 +1,7 @@
 // Works out a lot's size figures from its graded oysters.
 
 import math
+import ./decimals
 import ./grading { Grade, Shape }
 
 // How many oysters of one size grade have each shape.
@@ -58,16 +59,16 @@ pub fn describe(lengths_mm: [F64]) -> Lengths? {
   (shortest_mm, longest_mm) = (try lengths_mm.first(), try lengths_mm.last())
   (below, above) = (lengths_mm[(lengths_mm.size - 1) / 2], lengths_mm[lengths_mm.size / 2])
 
-  // Measuring from the shortest gives equal lengths their own mean, and no deviation. In units of
-  // a power of two near the longest, no sum or square overflows.
+  // Measuring from the shortest gives equal lengths no deviation. In units of a power of two near
+  // the longest, no sum or square overflows.
   (_, exponent) = longest_mm.frexp()
   extras = lengths_mm.map(length => (length - shortest_mm).ldexp(-exponent))
   mean_extra = mean(extras)
   variance = mean(extras.map(extra => (extra - mean_extra) * (extra - mean_extra)))
   Lengths {
     shortest_mm,
-    median_mm: below + (above - below) / 2.0,
-    mean_mm: shortest_mm + mean_extra.ldexp(exponent),
+    median_mm: decimals.mean([below, above]),
+    mean_mm: decimals.mean(lengths_mm),
     longest_mm,
     deviation_mm: variance.sqrt().ldexp(exponent),
   }

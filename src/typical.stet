@@ -6,10 +6,8 @@
 
 import big { Integer }
 import ./count_rule { Typical, in_units, lot_area }
+import ./decimals { exact }
 import ./record { LotProblem, TrayRecord }
-
-// Lengths are whole numbers of 10^-400 millimeters.
-const places = 400
 
 // Where the typical shell's area came from.
 pub type AreaSource = given | lot_mean
@@ -93,11 +91,3 @@ pub fn pixel_area(mm_per_pixel: F64) -> Integer {
 
 // It's a strip 1 mm wide.
 fn exact_area(area_mm2: F64) -> Integer { exact(area_mm2).mul(exact(1.0)) }
-
-// A number means the decimal that it prints as, so 0.3 is three tenths and not the nearest float.
-fn exact(mm: F64) -> Integer {
-  claim result.value() == in_units(mm)
-
-  (digits, exponent) = mm.decimal_digits() else panic("scales and areas are finite")
-  Integer.from_int(10).pow(places + exponent).mul_int(digits)
-}

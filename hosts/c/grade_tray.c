@@ -72,8 +72,15 @@ static void print_ungraded(const char *kind, oysters_RegionList regions) {
   }
 }
 
-// Rounding to the nearest tenth could show a length that's in the next size grade.
-static double down_to_tenth(double mm) { return floor(mm * 10) / 10; }
+// Rounding up could show a length that's in the next size grade. The product can land on either side of
+// a whole number, so this takes the nearest step and then compares that with the figure itself.
+static double round_down(double mm, double steps_per_mm) {
+  double steps = round(mm * steps_per_mm);
+  if (steps / steps_per_mm > mm) steps--;
+  return steps / steps_per_mm;
+}
+
+static double down_to_tenth(double mm) { return round_down(mm, 10); }
 
 static void print_report(const oysters_Report *report) {
   static const char *const shapes[] = {
@@ -202,7 +209,7 @@ static oysters_Summary summarize(char **trays, oysters_TrayRecordSlice records,
 }
 
 // As in the report, lengths are rounded down so that they stay in their size grades.
-static double down_to_thousandth(double mm) { return floor(mm * 1000) / 1000; }
+static double down_to_thousandth(double mm) { return round_down(mm, 1000); }
 
 static void print_sizes(const oysters_Summary *summary) {
   puts("size    round     oval     long");
