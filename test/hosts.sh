@@ -164,6 +164,19 @@ refuses "the lot's head count is too large to give" --lot --typical-area 3e-17 $
 refuses "tray 2 ($x): the scale has to be finite and above 0" --lot $p 0.25 $x 0
 refuses "tray 1 ($out/short.pgm): the mask is cut short" --lot $out/short.pgm 1 $p 0.25
 
+# Writes a mask that has one shell on its left edge, with this header.
+edge=$out/edge.pgm
+ovals 100 60  20 30 20 12 | tail -c 6000 > $out/edge.pixels
+write_edge() { { printf %b "$1"; cat $out/edge.pixels; } > $edge; }
+
+write_edge 'P5\n100 60\n255\n'
+$out/grade_tray $edge 0.25 > $out/edge.txt
+grep -qx "graded: 0, cut: 1, clumps: 0, debris: 0" $out/edge.txt
+
+write_edge 'P5\r\n100 60\r\n255\r\n'
+refuses "the mask has a bad header" $edge 0.25
+refuses "tray 2 ($edge): the mask has a bad header" --lot $p 0.25 $edge 0.25
+
 f=$out/f.pgm g=$out/g.pgm
 (columns=8 rows=8; ovals 320 80  60 40 36 20  160 40 20 20  250 40 45 15) > $f
 (columns=6; ovals 140 140  70 70 40 15  70 70 15 40) > $g
