@@ -177,6 +177,22 @@ write_edge 'P5\r\n100 60\r\n255\r\n'
 refuses "the mask has a bad header" $edge 0.25
 refuses "tray 2 ($edge): the mask has a bad header" --lot $p 0.25 $edge 0.25
 
+# However its lines end, a mask is read in place, unless CR LF leaves the place in doubt.
+for between in ' ' '\t' '\n' '\r' '\r\n' '\r\n# A comment\r\n'; do
+  for last in ' ' '\t' '\n' '\r' '\r\n'; do
+    write_edge "P5${between}100${between}60${between}255$last"
+    expected=$(cat $out/edge.txt)
+    test "$last" != '\r\n' || expected="grade_tray: the mask has a bad header"
+    test "$($out/grade_tray $edge 0.25 2>&1)" = "$expected" \
+      || { printf "misread with '%s' and '%s'\n" "$between" "$last"; exit 1; }
+  done
+done
+
+# After any other ending, a first pixel that looks like a line's end is still a pixel.
+for bytes in '\n\n' '\n\r' '\r\r' '\r ' ' \n' '\r\0377'; do
+  printf %b "P5 1 1 255$bytes" | $out/grade_tray /dev/stdin 1 | grep -qx "graded: 0, cut: 1, clumps: 0, debris: 0"
+done
+
 f=$out/f.pgm g=$out/g.pgm
 (columns=8 rows=8; ovals 320 80  60 40 36 20  160 40 20 20  250 40 45 15) > $f
 (columns=6; ovals 140 140  70 70 40 15  70 70 15 40) > $g
