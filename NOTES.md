@@ -1,7 +1,7 @@
 # Notes
 
 ## Open questions for the owner
-None.
+1. Should a mask be refused if it has bytes left over after its last pixel? It isn't, since you named only CR LF. So a header that ends in other spare bytes, such as a space and then LF, still has them read as pixels, and its rows are out of place.
 
 ## Rules that must always hold
 1. Every pixel of shell has exactly one label, and no pixel of bare tray has one.

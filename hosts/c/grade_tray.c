@@ -31,7 +31,9 @@ static void *allocate(size_t count, size_t size) {
   return block;
 }
 
-// Reads a number in a PGM's header, and the one space after it.
+static const char bad_header[] = "the mask has a bad header";
+
+// Reads a number in a PGM's header, which has to have a space after it.
 static int64_t read_number(FILE *file) {
   int c = getc(file);
   for (bool in_comment = false; c != EOF && (in_comment || c == '#' || isspace(c)); c = getc(file)) {
@@ -40,7 +42,8 @@ static int64_t read_number(FILE *file) {
 
   int64_t number = 0;
   for (; isdigit(c) && number <= INT32_MAX; c = getc(file)) number = number * 10 + (c - '0');
-  if (!isspace(c) || number < 1 || number > INT32_MAX) die("the mask has a bad header");
+  if (!isspace(c) || number < 1 || number > INT32_MAX) die(bad_header);
+  ungetc(c, file);
   return number;
 }
 
@@ -52,6 +55,11 @@ static oysters_Mask read_mask(const char *path) {
   int64_t width = read_number(file);
   int64_t height = read_number(file);
   if (read_number(file) > 255) die("the mask has more than 8 bits a pixel");
+
+  // One byte ends the header. After a CR, an LF could be the first pixel or the rest of the line's end.
+  int last = getc(file), next = getc(file);
+  if (last == '\r' && next == '\n') die(bad_header);
+  ungetc(next, file);
 
   size_t size = (size_t)(width * height);
   uint8_t *pixels = allocate(size, 1);
