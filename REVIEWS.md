@@ -121,3 +121,8 @@ new bug.** The code hasn't changed, so the two above are still open. I didn't tr
 13. **A PGM whose header ends in CR LF is read one pixel out of place.** The format allows only one byte
     there, but the file isn't refused, and a cut shell can get a grade. On 100 by 60, (20, 30, 20, 12) is
     cut, and with such a header it's graded at 10.2 mm. The sample tray has 97 graded, and not 94.
+
+## Since those reviews
+
+Both bugs are fixed, and so are gaps 2, 3, 5, 8, 9 and 13. The owner has accepted gap 1, so whatever leans
+on the band is now cut. The other gaps are left as they are, and README.md warns of 10 and 11.
