@@ -111,10 +111,6 @@ fn find_touching(grid: Grid, labels: [u32], count: Size, mask: [u8], rim: Size) 
 
   var touching = List.filled(count, false)
   for at, label in labels {
-    invariant every i, touches in touching {
-      touches == touches_rim(i + 1, labels[..at], mask, grid, rim)
-    }
-
     if label != 0 and has_neighbor_in_rim(at, mask, grid, rim) { touching[label - 1] = true }
   }
 

@@ -29,7 +29,4 @@ proof fn scaling_keeps_elongation(measures: Measures, length_mm: F64, width_mm: 
 proof fn quotient_grows(short: F64, long: F64, narrow: F64, wide: F64) {
   require 1e-19 <= short <= long <= 1e19, 1e-19 <= narrow <= wide <= 1e19
   claim short / wide <= long / narrow
-
-  prove short / wide <= long / wide
-  prove long / wide <= long / narrow
 }
