@@ -35,6 +35,7 @@ pub fn summarize(trays: [TrayRecord], settings: Settings, typical_area_mm2: F64?
 
   shell = typical.find(trays, typical_area_mm2)
   grades = trays.flat_map(tray => tray.report.graded.map(oyster => oyster.grade))
+  proof one_grade_for_each_oyster(trays)
   Summary {
     sizes: sizes.count_by_grade(grades, settings.grade_starts_mm.size + 1),
     lengths: sizes.lengths_of(grades),
@@ -46,4 +47,9 @@ pub fn summarize(trays: [TrayRecord], settings: Settings, typical_area_mm2: F64?
     },
     head_count: if shell is some(known) { count_lot(trays, known) } else { none },
   }
+}
+
+// `summarize` can be proved without this, but only by a long search.
+proof fn one_grade_for_each_oyster(trays: [TrayRecord]) {
+  claim graded_in(trays).size == trays.sum(tray => tray.report.graded.size)
 }
