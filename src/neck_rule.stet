@@ -127,7 +127,7 @@ spec fn Line.is_neck_between(
   }
 }
 
-// The rule of NOTES.md, for a thinner side whose middle is this deep. It's written apart from
+// The rule of README.md, for a thinner side whose middle is this deep. It's written apart from
 // `is_convincing` and `neck_width`, so that a slip in those can't change it.
 spec fn is_neck(width: F64, body_squared_depth: u32, max_neck_ratio: F64) -> Bool {
   body = 2.0 * F64(body_squared_depth).sqrt() - 1.0

@@ -239,7 +239,7 @@ fn margin(at: Size, grid: Grid) -> Int {
   min(min(x, grid.width - 1 - x), min(y, grid.height - 1 - y))
 }
 
-// Works out the whole answer by NOTES.md, from a call with no rim.
+// Works out the whole answer by README.md's rules for a rim, from a call with no rim.
 fn expect_answer_by_the_rules(picture: Picture, rim: Int, mm_per_pixel: F64) {
   (grid, filled) = (picture.grid, picture.with_pinholes_filled())
   (inside, inside_labels) = graded_with_no_rim(with_band(filled, rim, rim, value: 0), mm_per_pixel)
