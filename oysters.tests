@@ -273,6 +273,17 @@ test "two ovals that cross at their middles are one clump" {
   expect counts(report) == (0, 0, 1, 0) and report.clumps[0].area == 2905
 }
 
+test "a bump of two pixels makes a small oyster a clump" {
+  var picture = Picture.of_ovals(40, 40, [oval(20.0, 20.0, 12.0, 7.5)])
+  (smooth, _) = graded(picture, 0.5)
+  expect counts(smooth) == (1, 0, 0, 0)
+  expect smooth.graded[0].grade.length_mm == 12.5 and smooth.graded[0].region.area == 283
+
+  for y in [11, 12] { picture.pixels[picture.grid.index(Point { x: 20, y })] = 1 }
+  (rough, _) = graded(picture, 0.5)
+  expect counts(rough) == (0, 0, 1, 0) and rough.clumps[0].area == 285
+}
+
 // Eight rows of eight ovals, each of which touches all those around it.
 fn packed_ovals() -> List<Oval> {
   List.filled_by(64, at => {

@@ -139,6 +139,15 @@ test "a rim that's negative or leaves no pixel is refused, and the labels are le
   expect labels == bare.stale_labels()
 }
 
+test "a bad scale is named before a bad setting, and that before a bad rim" {
+  (bare, unsound) = (picture_of(3, 2, []), Settings { max_neck_ratio: 2.0 })
+  var labels = bare.stale_labels()
+  mask = mask_of(bare)
+  expect grade_tray_with_rim(mask, -1, 0.0, unsound, edit labels) fails :bad_scale
+  expect grade_tray_with_rim(mask, -1, 1.0, unsound, edit labels) fails :bad_setting(:neck_ratio)
+  expect grade_tray_with_rim(mask, -1, 1.0, Settings {}, edit labels) fails :bad_rim
+}
+
 test "a shell that lies partly in the rim is cut" {
   expect counts(graded(picture_of(100, 60, [(44.0, 30.0, 40.0, 20.0)]), 8).0) == (0, 1, 0, 1)
 }
@@ -204,6 +213,26 @@ test "a shell whose tip is in the rim is cut, with a band or without" {
 test "a whole shell that leans on the band is cut" {
   (report, _) = graded(with_band(picture_of(200, 140, [(60.0, 70.0, 40.0, 20.0)]), 20, 20), 20)
   expect counts(report) == (0, 1, 0, 1) and cut_areas(report) == [2509]
+}
+
+test "a small shell that leans on the band drops out of the head count" {
+  ovals = [(60.0, 60.0, 45.0, 25.0), (160.0, 60.0, 45.0, 25.0), (250.0, 20.0, 20.0, 12.9)]
+  bare_rim = recorded(picture_of(320, 120, ovals), 8)
+  expect counts(bare_rim.report) == (3, 0, 0, 0) and shells_in([bare_rim])?.total == 3
+
+  banded = recorded(with_band(picture_of(320, 120, ovals), 8, 8), 8)
+  expect counts(banded.report) == (2, 1, 0, 1) and cut_areas(banded.report) == [805]
+  expect shells_in([banded])?.total == 2
+}
+
+test "what's too long for one oyster is cut if it touches the band, and isn't a clump" {
+  too_long = picture_of(380, 100, [(190.0, 50.0, 170.0, 40.0)])
+  (alone, _) = graded_with_no_rim(too_long)
+  expect counts(alone) == (0, 0, 1, 0) and alone.clumps[0].area == 21_341
+
+  (banded, _) = graded(with_band(too_long, 10, 10), 10)
+  expect counts(banded) == (0, 1, 0, 1) and cut_areas(banded) == [21_340]
+  expect banded.debris[0].area == 9200
 }
 
 test "a shell is graded if it's a pixel clear of the band, or beside a bare rim" {

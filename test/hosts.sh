@@ -164,6 +164,35 @@ refuses "the lot's head count is too large to give" --lot --typical-area 3e-17 $
 refuses "tray 2 ($x): the scale has to be finite and above 0" --lot $p 0.25 $x 0
 refuses "tray 1 ($out/short.pgm): the mask is cut short" --lot $out/short.pgm 1 $p 0.25
 
+refuses "can't open the mask" none.pgm 0.25
+refuses "tray 2 (none.pgm): can't open the mask" --lot $p 0.25 none.pgm 0.25
+printf 'P5 1 1 256\nxx' > $out/deep.pgm
+refuses "the mask has more than 8 bits a pixel" $out/deep.pgm 0.25
+
+usage="usage: grade_tray [--rim PIXELS] MASK.pgm MM_PER_PIXEL [PICTURE.ppm]
+   or: grade_tray --lot [--rim PIXELS] [--typical-area MM2] [MASK.pgm MM_PER_PIXEL]..."
+refuses "$usage"
+refuses "$usage" --lot $p
+
+# An oyster with a pinhole, a clump, a cut shell and a speck. The header has 15 bytes.
+ovals 320 120  60 60 36 20  200 60 40 15  200 60 15 40  300 60 36 20  130 60 3 3 > $out/kinds.pgm
+printf '\0' | dd of=$out/kinds.pgm bs=1 seek=$((15 + 60 * 320 + 50)) conv=notrunc 2> /dev/null
+$out/grade_tray $out/kinds.pgm 0.25 $out/kinds.ppm > $out/kinds.txt
+color_at() { od -An -tu1 -j $((15 + 3 * ($2 * 320 + $1))) -N 3 $out/kinds.ppm | awk '{ print $1, $2, $3 }'; }
+test "$(color_at 0 0)" = "250 248 240"
+test "$(color_at 50 60)" = "250 248 240"
+test "$(color_at 60 60)" = "58 194 132"
+test "$(color_at 200 60)" = "220 70 50"
+test "$(color_at 300 60)" = "170 170 170"
+test "$(color_at 130 60)" = "0 0 0"
+
+# The report comes first, even if the picture can't be made.
+status=0
+said=$($out/grade_tray $out/kinds.pgm 0.25 $out/none/kinds.ppm 2>&1) || status=$?
+test "$status $said" = "1 $(cat $out/kinds.txt)
+grade_tray: can't create the picture"
+test "$(tail -n 1 $out/kinds.txt)" = "graded: 1, cut: 1, clumps: 1, debris: 1"
+
 # Writes a mask that has one shell on its left edge, with this header.
 edge=$out/edge.pgm
 ovals 100 60  20 30 20 12 | tail -c 6000 > $out/edge.pixels
@@ -172,6 +201,10 @@ write_edge() { { printf %b "$1"; cat $out/edge.pixels; } > $edge; }
 write_edge 'P5\n100 60\n255\n'
 $out/grade_tray $edge 0.25 > $out/edge.txt
 grep -qx "graded: 0, cut: 1, clumps: 0, debris: 0" $out/edge.txt
+test "$(awk '$1 == "cut" { print $5 }' $out/edge.txt)" = 749
+
+# Bytes after the last pixel are ignored.
+{ cat $edge; echo; } | $out/grade_tray /dev/stdin 0.25 | diff $out/edge.txt -
 
 write_edge 'P5\r\n100 60\r\n255\r\n'
 refuses "the mask has a bad header" $edge 0.25
