@@ -131,9 +131,9 @@ export fn grade_tray(
     divides_like(labels, whole) and every at, label in labels {
       if label != 0 {
         measures = outline.measures_of_label(whole[at], picture, whole)
-        touches_edge = reaches_edge(label, labels, mask.width, mask.height)
+        is_cut = reaches_edge(label, labels, mask.width, mask.height)
         result.verdict_on(label) is some(verdict)
-          and verdict.suits(measures, touches_edge, mm_per_pixel, settings)
+          and verdict.suits(measures, is_cut, mm_per_pixel, settings)
       }
     }
   }
@@ -210,7 +210,7 @@ export fn grade_tray_with_rim(
   claim if succeeds {
     picture = Grid { width: mask.width, height: mask.height }
     every at, label in labels {
-      if rim_rule.is_within(at, picture, rim) {
+      if rim_rule.lies_in_rim(at, picture, rim) {
         (every oyster in result.graded { oyster.region.label != label })
           and (every region in result.cut { region.label != label })
           and (every region in result.clumps { region.label != label })
@@ -240,9 +240,9 @@ export fn grade_tray_with_rim(
     divides_like(labels, whole) and every at, label in labels {
       if label != 0 {
         measures = outline.measures_of_label(whole[at], picture, whole)
-        touches_edge = reaches_edge(label, labels, mask.width, mask.height)
+        is_cut = reaches_edge(label, labels, mask.width, mask.height)
         result.verdict_on(label) is some(verdict)
-          and verdict.suits(measures, touches_edge, mm_per_pixel, settings)
+          and verdict.suits(measures, is_cut, mm_per_pixel, settings)
       }
     }
   }
@@ -262,7 +262,7 @@ export fn grade_tray_with_rim(
     cleared = rims.without_rim(picture, filled, rim)
     inside = necks.labels_after_split(picture, cleared, settings.max_neck_ratio, old labels)
     divides_like(labels, inside) and every at, label in labels {
-      if label != 0 and not rim_rule.is_within(at, picture, rim) {
+      if label != 0 and not rim_rule.lies_in_rim(at, picture, rim) {
         measures = outline.measures_of_label(inside[at], picture, inside)
         is_cut = rim_rule.touches_rim(inside[at], inside, filled, picture, rim)
         result.verdict_on(label) is some(verdict)

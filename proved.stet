@@ -53,10 +53,10 @@ pub fn pinholes_change_nothing(
   } by {
     pinholes.patching_leaves_the_edge(at, grid, pierced, patched, labels, patched_labels)
     measures = outline.measures_of_label(whole[at], grid, whole)
-    touches_edge = reaches_edge(label, labels, width, height)
+    is_cut = reaches_edge(label, labels, width, height)
     if report.verdict_on(label) is some(a)
         and patched_report.verdict_on(patched_labels[at]) is some(b) {
-      grading.one_verdict_suits(a, b, measures, touches_edge, mm_per_pixel, settings)
+      grading.one_verdict_suits(a, b, measures, is_cut, mm_per_pixel, settings)
     }
   }
 
@@ -97,7 +97,7 @@ pub fn pinholes_change_nothing_with_a_rim(
   spec cleared = rims.without_rim(grid, filled, rim)
   spec inside = necks.labels_after_split(grid, cleared, settings.max_neck_ratio, image)
   prove every at, label in labels {
-    if label != 0 and not rim_rule.is_within(at, grid, rim) {
+    if label != 0 and not rim_rule.lies_in_rim(at, grid, rim) {
       identical(report.verdict_on(label), patched_report.verdict_on(patched_labels[at]))
     }
   } by {

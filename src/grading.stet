@@ -145,7 +145,7 @@ pub type Verdict = graded(Grade) | cut | clump | debris
 pub spec fn Verdict.suits(
   self,
   measures: Measures,
-  touches_edge: Bool,
+  is_cut: Bool,
   mm_per_pixel: F64,
   settings: Settings,
 ) -> Bool {
@@ -157,11 +157,11 @@ pub spec fn Verdict.suits(
     or (measures.notch_depth >= 2.0
       and measures.notch_depth > settings.max_notch_ratio * measures.width)
   match self {
-    :cut => touches_edge
-    :debris => not touches_edge and is_short
-    :clump => not touches_edge and not is_short and is_clump
+    :cut => is_cut
+    :debris => not is_cut and is_short
+    :clump => not is_cut and not is_short and is_clump
     :graded(grade) => {
-      not (touches_edge or is_short or is_clump)
+      not (is_cut or is_short or is_clump)
         and identical(grade.length_mm, length_mm)
         and identical(grade.width_mm, decimals.product(measures.width, mm_per_pixel))
         and falls_in(length_mm, grade.size, settings.grade_starts_mm)
@@ -174,27 +174,23 @@ pub proof fn one_verdict_suits(
   a: Verdict,
   b: Verdict,
   measures: Measures,
-  touches_edge: Bool,
+  is_cut: Bool,
   mm_per_pixel: F64,
   settings: Settings,
 ) {
   require settings.are_sound()
-  require a.suits(measures, touches_edge, mm_per_pixel, settings)
-  require b.suits(measures, touches_edge, mm_per_pixel, settings)
+  require a.suits(measures, is_cut, mm_per_pixel, settings)
+  require b.suits(measures, is_cut, mm_per_pixel, settings)
   claim identical(a, b)
 }
 
-pub fn judge(
-  measures: Measures,
-  touches_edge: Bool,
-  mm_per_pixel: F64,
-  settings: Settings,
-) -> Verdict {
-  claim result.suits(measures, touches_edge, mm_per_pixel, settings)
+// A region is cut if part of it may be outside the picture, or under the rim.
+pub fn judge(measures: Measures, is_cut: Bool, mm_per_pixel: F64, settings: Settings) -> Verdict {
+  claim result.suits(measures, is_cut, mm_per_pixel, settings)
   claim if result is :graded(grade) { grade.shape_matches(mm_per_pixel, settings) }
 
-  // Nothing is known about the part that's outside the picture, however small the rest is.
-  if touches_edge { return :cut }
+  // Nothing is known about the part that's hidden, however small the rest is.
+  if is_cut { return :cut }
 
   length_mm = in_mm(measures.length, mm_per_pixel)
   if length_mm < settings.min_length_mm { return :debris }

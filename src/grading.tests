@@ -69,7 +69,7 @@ test "a hollow region is a clump" {
   expect verdict_on(60.0, 50.0, solidity: 0.74) is :clump
 }
 
-test "whatever touches the edge is cut" (measures: Measures) {
+test "what's cut gets no other verdict, whatever it measures" (measures: Measures) {
   expect judge(measures, true, 0.5, Settings {}) is :cut
 }
 

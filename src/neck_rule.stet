@@ -55,6 +55,7 @@ spec fn are_divided(a: Size, b: Size, labels: [u32], grid: Grid) -> Bool {
     and are_touching(a, b, grid)
 }
 
+// Whether two pixels share a side or a corner, or are the same one.
 spec fn are_touching(a: Size, b: Size, grid: Grid) -> Bool {
   (p, q) = (grid.point(a), grid.point(b))
   -1 <= p.x - q.x <= 1 and -1 <= p.y - q.y <= 1

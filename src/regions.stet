@@ -27,8 +27,8 @@ pub fn divide_and_judge(
 
   claim every i, verdict in result {
     measures = outline.measures_of_label(i + 1, grid, labels)
-    touches_edge = reaches_edge(i + 1, labels, grid.width, grid.height)
-    verdict.suits(measures, touches_edge, mm_per_pixel, settings)
+    is_cut = reaches_edge(i + 1, labels, grid.width, grid.height)
+    verdict.suits(measures, is_cut, mm_per_pixel, settings)
   }
 
   count = necks.split(grid, filled, settings.max_neck_ratio, edit labels)

@@ -4,7 +4,7 @@ import ./grid { Grid }
 import ./report { Report }
 
 // Whether a pixel is in the first or last `rim` rows or columns.
-pub spec fn is_within(at: Size, grid: Grid, rim: Int) -> Bool {
+pub spec fn lies_in_rim(at: Size, grid: Grid, rim: Int) -> Bool {
   (x, y) = (at % grid.width, at / grid.width)
   x < rim or y < rim or x >= grid.width - rim or y >= grid.height - rim
 }
@@ -12,9 +12,9 @@ pub spec fn is_within(at: Size, grid: Grid, rim: Int) -> Bool {
 // Whether the rim's labeled pixels, and no others, share a label, which is reported as debris.
 pub spec fn is_one_piece_of_debris(labels: [u32], report: Report, grid: Grid, rim: Int) -> Bool {
   every at, label in labels {
-    if label != 0 and is_within(at, grid, rim) {
+    if label != 0 and lies_in_rim(at, grid, rim) {
       report.verdict_on(label) is some(:debris) and every other in 0..labels.size {
-        labels[other] == 0 or (labels[other] == label) == is_within(other, grid, rim)
+        labels[other] == 0 or (labels[other] == label) == lies_in_rim(other, grid, rim)
       }
     }
   }
@@ -23,17 +23,18 @@ pub spec fn is_one_piece_of_debris(labels: [u32], report: Report, grid: Grid, ri
 // Whether a pixel touches, by a side or a corner, a pixel of the rim that isn't bare.
 pub spec fn is_against_rim(at: Size, mask: [u8], grid: Grid, rim: Int) -> Bool {
   any other in 0..mask.size {
-    mask[other] != 0 and is_within(other, grid, rim) and are_touching(at, other, grid)
+    mask[other] != 0 and lies_in_rim(other, grid, rim) and are_neighbors(at, other, grid)
   }
 }
 
-pub spec fn are_touching(a: Size, b: Size, grid: Grid) -> Bool {
+// No pixel is its own neighbor.
+spec fn are_neighbors(a: Size, b: Size, grid: Grid) -> Bool {
   a != b
     and -1 <= a % grid.width - b % grid.width <= 1
     and -1 <= a / grid.width - b / grid.width <= 1
 }
 
-// Whether a label has such a pixel.
+// Whether a label has a pixel that's against the rim.
 pub spec fn touches_rim(label: Int, labels: [u32], mask: [u8], grid: Grid, rim: Int) -> Bool {
   any at in 0..labels.size { labels[at] == label and is_against_rim(at, mask, grid, rim) }
 }

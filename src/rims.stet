@@ -5,13 +5,13 @@ import ./grid { Grid }
 import ./necks
 import ./outline
 import ./regions
-import ./rim_rule { is_against_rim, is_within, touches_rim }
+import ./rim_rule { is_against_rim, lies_in_rim, touches_rim }
 import ./tally { reaches_edge }
 import ./watershed { covers }
 
 // Whether a pixel is in the first or last `rim` rows or columns.
 fn is_in_rim(at: Size, grid: Grid, rim: Size) -> Bool {
-  claim result == is_within(at, grid, rim)
+  claim result == lies_in_rim(at, grid, rim)
 
   pixel = grid.point(at)
   not (rim <= pixel.x < grid.width - rim and rim <= pixel.y < grid.height - rim)
@@ -45,14 +45,14 @@ pub fn divide_and_judge(
   claim if rim == 0 {
     every i, verdict in result {
       measures = outline.measures_of_label(i + 1, grid, labels)
-      touches_edge = reaches_edge(i + 1, labels, grid.width, grid.height)
-      verdict.suits(measures, touches_edge, mm_per_pixel, settings)
+      is_cut = reaches_edge(i + 1, labels, grid.width, grid.height)
+      verdict.suits(measures, is_cut, mm_per_pixel, settings)
     }
   }
 
   claim if rim > 0 {
     result.last() is some(:debris) and every at, label in labels {
-      label == 0 or (label == result.size) == is_within(at, grid, rim)
+      label == 0 or (label == result.size) == lies_in_rim(at, grid, rim)
     }
   }
 
@@ -97,7 +97,7 @@ pub fn divide_and_judge(
 pub fn without_rim(grid: Grid, mask: [u8], rim: Size) -> List<u8> {
   claim result.size == mask.size
   claim every at, pixel in mask {
-    result[at] == if is_within(at, grid, rim) { 0 } else { pixel }
+    result[at] == if lies_in_rim(at, grid, rim) { 0 } else { pixel }
   }
 
   List.filled_by(mask.size, at => if is_in_rim(at, grid, rim) { 0 } else { mask[at] })
