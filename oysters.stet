@@ -279,7 +279,7 @@ export fn grade_tray_with_rim(
 
   // Shells are divided and measured with their pinholes filled, but only their own pixels count.
   filled = pinholes.fill(grid, mask.pixels)
-  verdicts = rims.divide_and_judge(grid, filled, rim, mm_per_pixel, settings, edit labels)
+  verdicts = regions.divide_and_judge(grid, filled, rim, mm_per_pixel, settings, edit labels)
   spec divided = labels
   old_labels = pinholes.reopen(mask.pixels, verdicts.size, edit labels)
 

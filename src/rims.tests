@@ -1,6 +1,7 @@
 // Tests of trays that have a rim, through the library's own calls.
 
 import /oysters { Mask, grade_tray, grade_tray_with_rim, record_tray_with_rim, summarize_lot }
+import ./grading { Settings, Verdict }
 import ./head_count { Shells }
 import ./lot { RegionCounts }
 import ./pictures { Oval, Picture, SmallSide }
