@@ -1,9 +1,11 @@
 // Splits the touching shells in a tray's silhouette, and grades each oyster by length and shape.
 // Sums up a lot that fills many trays.
 
+part src/call_rule
+
 import ./src/count_rule
 import ./src/depth
-import ./src/grading { BadSetting, Settings, Shape, falls_in }
+import ./src/grading { BadSetting, Settings, Shape }
 import ./src/grid { Grid, max_pixels }
 import ./src/lot { Summary }
 import ./src/necks
@@ -58,41 +60,13 @@ export fn grade_tray(
   settings: Settings,
   edit labels: [u32],
 ) -> Report fails Problem {
-  // Only bad arguments are refused, and a refusal leaves the label image alone.
-  claim succeeds
-    == (mask.width >= 1
-      and mask.height >= 1
-      and mask.width * mask.height == mask.pixels.size
-      and labels.size == mask.pixels.size
-      and labels.size < 1 << 32
-      and mm_per_pixel.is_finite()
-      and mm_per_pixel > 0.0
-      and settings.are_sound())
-  claim if fails { labels == old labels }
-
-  // A refusal names an argument that really is bad.
-  claim if fails :bad_dimensions {
-    mask.width < 1 or mask.height < 1 or mask.width * mask.height >= 1 << 32
+  // Only bad arguments are refused. A refusal names one, and leaves the label image alone.
+  claim succeeds == are_good_arguments(mask, 0, mm_per_pixel, settings, labels)
+  claim if fails Problem(problem) {
+    problem.is_true_of(mask, 0, mm_per_pixel, settings, labels) and labels == old labels
   }
 
-  claim if fails :wrong_mask_size { mask.pixels.size != mask.width * mask.height }
-  claim if fails :wrong_labels_size { labels.size != mask.width * mask.height }
-  claim if fails :bad_scale { not (mm_per_pixel.is_finite() and mm_per_pixel > 0.0) }
-  claim if fails :bad_setting(setting) { not settings.is_sound(setting) }
-
-  // Every pixel of shell has a label, which is reported once, with its true area.
-  claim if succeeds { covers(labels, mask.pixels, result.label_count) }
-  claim if succeeds { result.lists_each_label_once() }
-  claim if succeeds {
-    every region in result.regions() { region.area == area_of(region.label, labels) }
-  }
-
-  claim if succeeds {
-    result.total_area() == mask.pixels.count(pixel => pixel != 0)
-  }
-
-  // Labels run from 1 in the order of the rows, and none is without a pixel.
-  claim if succeeds { is_in_row_order(labels, result.label_count) }
+  claim if succeeds { accounts_for_every_pixel(result, labels, mask) }
 
   // No shell on the picture's edge is graded, and no other is called cut.
   claim if succeeds {
@@ -105,50 +79,20 @@ export fn grade_tray(
     every region in result.cut { reaches_edge(region.label, labels, mask.width, mask.height) }
   }
 
-  // An oyster's size grade is the one that its length falls in.
+  // An oyster's grades are those of its reported length and width, and its length is in range.
   claim if succeeds {
-    every oyster in result.graded {
-      falls_in(oyster.grade.length_mm, oyster.grade.size, settings.grade_starts_mm)
-    }
+    every oyster in result.graded { oyster.grade.is_consistent(mm_per_pixel, settings) }
   }
 
-  // Its shape is that of its length over its width.
-  claim if succeeds {
-    every oyster in result.graded { oyster.grade.shape_matches(mm_per_pixel, settings) }
-  }
-
-  // Nothing that's too short or too long to be one oyster is graded.
-  claim if succeeds {
-    every oyster in result.graded { not settings.rules_out(oyster.grade.length_mm) }
-  }
-
-  // Shells are divided as they are with their pinholes filled. Each label's verdict and grades are
-  // those of its own filled region, so what's notched or hollow is a clump, and debris is short.
+  // Shells are divided as they are with their pinholes filled, and only at convincing necks. Each
+  // region is judged by its own measures.
   claim if succeeds {
     picture = Grid { width: mask.width, height: mask.height }
     filled = pinholes.fill(picture, mask.pixels)
     whole = necks.labels_after_split(picture, filled, settings.max_neck_ratio, old labels)
-    divides_like(labels, whole) and every at, label in labels {
-      if label != 0 {
-        measures = outline.measures_of_label(whole[at], picture, whole)
-        is_cut = reaches_edge(label, labels, mask.width, mask.height)
-        result.verdict_on(label) is some(verdict)
-          and verdict.suits(measures, is_cut, mm_per_pixel, settings)
-      }
-    }
-  }
-
-  // A dividing line stays only at a convincing neck of the filled mask.
-  claim if succeeds {
-    picture = Grid { width: mask.width, height: mask.height }
-    filled = pinholes.fill(picture, mask.pixels)
-    whole = necks.labels_after_split(picture, filled, settings.max_neck_ratio, old labels)
-    necks.has_only_necks(
-      whole,
-      picture,
-      depth.squared_depths(picture, filled),
-      settings.max_neck_ratio,
-    )
+    depths = depth.squared_depths(picture, filled)
+    necks.has_only_necks(whole, picture, depths, settings.max_neck_ratio)
+      and judges_each_region(result, labels, whole, filled, picture, 0, mm_per_pixel, settings)
   }
 
   grade_tray_with_rim(mask, 0, mm_per_pixel, settings, edit labels)
@@ -164,58 +108,19 @@ export fn grade_tray_with_rim(
   settings: Settings,
   edit labels: [u32],
 ) -> Report fails Problem {
-  // Only bad arguments are refused, and a refusal leaves the label image alone.
-  spec is_good_rim = rim >= 0 and 2 * rim < mask.width and 2 * rim < mask.height
-  claim succeeds
-    == (is_good_rim
-      and mask.width * mask.height == mask.pixels.size
-      and labels.size == mask.pixels.size
-      and labels.size < 1 << 32
-      and mm_per_pixel.is_finite()
-      and mm_per_pixel > 0.0
-      and settings.are_sound())
-  claim if fails { labels == old labels }
-
-  // A refusal names an argument that really is bad.
-  claim if fails :bad_dimensions {
-    mask.width < 1 or mask.height < 1 or mask.width * mask.height >= 1 << 32
+  // Only bad arguments are refused. A refusal names one, and leaves the label image alone.
+  claim succeeds == are_good_arguments(mask, rim, mm_per_pixel, settings, labels)
+  claim if fails Problem(problem) {
+    problem.is_true_of(mask, rim, mm_per_pixel, settings, labels) and labels == old labels
   }
 
-  claim if fails :wrong_mask_size { mask.pixels.size != mask.width * mask.height }
-  claim if fails :wrong_labels_size { labels.size != mask.width * mask.height }
-  claim if fails :bad_scale { not (mm_per_pixel.is_finite() and mm_per_pixel > 0.0) }
-  claim if fails :bad_setting(setting) { not settings.is_sound(setting) }
-  claim if fails :bad_rim { not is_good_rim and mask.width >= 1 and mask.height >= 1 }
+  claim if succeeds { accounts_for_every_pixel(result, labels, mask) }
 
-  // Every pixel that isn't bare has a label, which is reported once, with its true area.
-  claim if succeeds { covers(labels, mask.pixels, result.label_count) }
-  claim if succeeds { result.lists_each_label_once() }
-  claim if succeeds {
-    every region in result.regions() { region.area == area_of(region.label, labels) }
-  }
-
-  claim if succeeds {
-    result.total_area() == mask.pixels.count(pixel => pixel != 0)
-  }
-
-  claim if succeeds { is_in_row_order(labels, result.label_count) }
-
-  // The rim's pixels are one region, which is debris, and so is never graded or counted.
+  // The rim's pixels are one region of debris, so none of them is graded or counted.
   claim if succeeds {
     picture = Grid { width: mask.width, height: mask.height }
     rim_rule.is_one_piece_of_debris(labels, result, picture, rim)
-  }
-
-  // So nothing that's graded, or that a head count looks at, has a pixel in the rim.
-  claim if succeeds {
-    picture = Grid { width: mask.width, height: mask.height }
-    every at, label in labels {
-      if rim_rule.lies_in_rim(at, picture, rim) {
-        (every oyster in result.graded { oyster.region.label != label })
-          and (every region in result.cut { region.label != label })
-          and (every region in result.clumps { region.label != label })
-      }
-    }
+      and rim_rule.is_never_counted(labels, result, picture, rim)
   }
 
   // No oyster is graded if part of it may be out of the picture, or under the rim.
@@ -232,43 +137,14 @@ export fn grade_tray_with_rim(
     every oyster in result.graded { oyster.grade.is_consistent(mm_per_pixel, settings) }
   }
 
-  // A rim of 0 leaves nothing out.
-  claim if succeeds and rim == 0 {
-    picture = Grid { width: mask.width, height: mask.height }
-    filled = pinholes.fill(picture, mask.pixels)
-    whole = necks.labels_after_split(picture, filled, settings.max_neck_ratio, old labels)
-    divides_like(labels, whole) and every at, label in labels {
-      if label != 0 {
-        measures = outline.measures_of_label(whole[at], picture, whole)
-        is_cut = reaches_edge(label, labels, mask.width, mask.height)
-        result.verdict_on(label) is some(verdict)
-          and verdict.suits(measures, is_cut, mm_per_pixel, settings)
-      }
-    }
-  }
-
-  claim if succeeds and rim == 0 {
-    (every region in result.cut { reaches_edge(region.label, labels, mask.width, mask.height) })
-      and every oyster in result.graded {
-        not reaches_edge(oyster.region.label, labels, mask.width, mask.height)
-      }
-  }
-
   // Shells are divided as they are with their pinholes filled and the rim bare. A region is cut
-  // exactly when it touches what's in the rim, and any other is judged by its own measures.
-  claim if succeeds and rim > 0 {
+  // exactly when it touches the edge or what's in the rim, and any other is judged by its measures.
+  claim if succeeds {
     picture = Grid { width: mask.width, height: mask.height }
     filled = pinholes.fill(picture, mask.pixels)
     cleared = rims.without_rim(picture, filled, rim)
     inside = necks.labels_after_split(picture, cleared, settings.max_neck_ratio, old labels)
-    divides_like(labels, inside) and every at, label in labels {
-      if label != 0 and not rim_rule.lies_in_rim(at, picture, rim) {
-        measures = outline.measures_of_label(inside[at], picture, inside)
-        is_cut = rim_rule.touches_rim(inside[at], inside, filled, picture, rim)
-        result.verdict_on(label) is some(verdict)
-          and verdict.suits(measures, is_cut, mm_per_pixel, settings)
-      }
-    }
+    judges_each_region(result, labels, inside, filled, picture, rim, mm_per_pixel, settings)
   }
 
   grid = mask.grid()

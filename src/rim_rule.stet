@@ -20,6 +20,17 @@ pub spec fn is_one_piece_of_debris(labels: [u32], report: Report, grid: Grid, ri
   }
 }
 
+// Whether nothing that's graded, or that a head count looks at, has a pixel in the rim.
+pub spec fn is_never_counted(labels: [u32], report: Report, grid: Grid, rim: Int) -> Bool {
+  every at, label in labels {
+    if lies_in_rim(at, grid, rim) {
+      (every oyster in report.graded { oyster.region.label != label })
+        and (every region in report.cut { region.label != label })
+        and (every region in report.clumps { region.label != label })
+    }
+  }
+}
+
 // Whether a pixel touches, by a side or a corner, a pixel of the rim that isn't bare.
 pub spec fn is_against_rim(at: Size, mask: [u8], grid: Grid, rim: Int) -> Bool {
   any other in 0..mask.size {
