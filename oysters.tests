@@ -1,25 +1,11 @@
 import random
+import ./src/calls { counts, graded, mask_of, rows }
 import ./src/grading { Shape, Verdict }
 import ./src/grid { Point }
-import ./src/pictures { Oval, Picture, SmallSide, disc, packed_tray, touching_pair }
+import ./src/pictures { Oval, Picture, SmallSide, disc, oval, packed_tray, touching_pair }
 import ./src/report { Region }
 
-fn mask_of(picture: Picture) -> Mask {
-  Mask { pixels: picture.pixels, width: picture.grid.width, height: picture.grid.height }
-}
-
-fn graded(picture: Picture, mm_per_pixel: F64 = 0.5) -> (Report, List<u32>) {
-  var labels = picture.stale_labels()
-  report = grade_tray(mask_of(picture), mm_per_pixel, default_settings(), edit labels)
-  (report, labels)
-}
-
-fn report_on(ovals: [Oval]) -> Report { graded(Picture.of_ovals(120, 100, ovals)).0 }
-
-// The numbers of oysters, cut shells, clumps and specks.
-fn counts(report: Report) -> (Int, Int, Int, Int) {
-  (report.graded.size, report.cut.size, report.clumps.size, report.debris.size)
-}
+fn report_on(ovals: [Oval]) -> Report { graded(Picture.of_ovals(120, 100, ovals), 0.5).0 }
 
 test "an empty tray has nothing to report" { expect report_on([]) == Report {} }
 
@@ -45,7 +31,7 @@ test "touching oysters are each graded" {
 test "oysters that only touch keep their own pixels and sizes" (seed: u32) {
   pair = touching_pair(seed)
   picture = Picture.of_ovals(130, 130, pair)
-  (report, labels) = graded(picture)
+  (report, labels) = graded(picture, 0.5)
   expect counts(report) == (2, 0, 0, 0)
 
   for oyster in report.graded {
@@ -119,7 +105,7 @@ test "bad arguments are refused, and the labels are left alone" {
 // The claims only speak of calls that return, so this also shows that odd masks don't panic.
 test "every pixel of any mask is accounted for" (width: SmallSide, height: SmallSide, seed: u32) {
   for picture in [Picture.noise(width, height, seed), Picture.heap(seed)] {
-    (report, labels) = graded(picture)
+    (report, labels) = graded(picture, 0.5)
     regions =
       report.graded.map(oyster => oyster.region) + report.cut + report.clumps + report.debris
     expect labels.map(label => u8(label != 0)) == picture.pixels
@@ -136,14 +122,9 @@ test "every pixel of any mask is accounted for" (width: SmallSide, height: Small
 // The claims compare calls that start from the same label image, so they'd allow it to matter.
 test "what the label image held before changes nothing" (seed: u32, other_seed: u32) {
   picture = Picture.heap(seed).with_glints(seed)
-  var labels = graded(Picture.heap(other_seed)).1
+  var labels = graded(Picture.heap(other_seed), 0.5).1
   report = grade_tray(mask_of(picture), 0.5, default_settings(), edit labels)
-  expect (report, labels) == graded(picture)
-}
-
-// An oval by its center, and by how far it reaches along a row and along a column.
-fn oval(x: F64, y: F64, across: F64, down: F64) -> Oval {
-  Oval { x, y, length: 2.0 * across, width: 2.0 * down }
+  expect (report, labels) == graded(picture, 0.5)
 }
 
 fn side_by_side() -> Picture {
@@ -259,7 +240,7 @@ test "a larger hole seldom divides a lone oyster" {
       4.0 + shell.width * 0.4 * rng.float(),
     )
     picture = Picture.of_ovals(60, 60, [Oval { ..shell, degrees: 30.0 * rng.float() }])
-    (report, _) = graded(picture.without(hole))
+    (report, _) = graded(picture.without(hole), 0.5)
     divided += Int(report.label_count > 1)
     graded_as_two += Int(report.graded.size > 1)
   }
@@ -337,8 +318,8 @@ test "wherever a shell is dropped, those farther out are graded as they were" (
   dropped = Oval { x, y, length: width * (1.0 + rng.float()), width, degrees: 180.0 * rng.float() }
   shells = packed_tray(seed)
   tray = Picture.of_ovals(240, 240, shells)
-  (before, labels_before) = graded(tray)
-  (after, labels_after) = graded(Picture.of_ovals(240, 240, shells + [dropped]))
+  (before, labels_before) = graded(tray, 0.5)
+  (after, labels_after) = graded(Picture.of_ovals(240, 240, shells + [dropped]), 0.5)
   expect before.graded.size >= shells.size / 3
 
   for shell in farther_out(shells, dropped) {
@@ -347,15 +328,6 @@ test "wherever a shell is dropped, those farther out are graded as they were" (
       expect rows(after)[labels_after[at] - 1].1 == :graded(grade)
     }
   }
-}
-
-// All that's reported of each label, in order of label.
-fn rows(report: Report) -> List<(Region, Verdict)> {
-  var found = report.graded.map(oyster => (oyster.region, Verdict.graded(oyster.grade)))
-  for region in report.cut { found.push((region, :cut)) }
-  for region in report.clumps { found.push((region, :clump)) }
-  for region in report.debris { found.push((region, :debris)) }
-  found.sorted_by(((region, _)) => region.label)
 }
 
 // Works out a picture's whole answer from that of the same picture with no pinholes.
@@ -415,6 +387,6 @@ test "oysters keep their own grades when a pinhole changes the order of their la
   ])
   pierced = with_hole(heap, 35, 25)
   middle = heap.grid.index(Point { x: 38, y: 39 })
-  expect graded(heap).1[middle] == 2 and graded(pierced).1[middle] == 3
+  expect graded(heap, 0.5).1[middle] == 2 and graded(pierced, 0.5).1[middle] == 3
   expect_answer_as_if_filled(pierced, 0.5)
 }

@@ -1,30 +1,12 @@
 // Tests of whole lots, through the library's own calls.
 
 import random
-import /oysters { Mask, record_tray, summarize_lot }
+import /oysters { record_tray, summarize_lot }
+import ./calls { mask_of, recorded }
 import ./grading { Grade, Shape }
 import ./head_count { Estimate, Shells }
-import ./pictures { Oval, Picture }
+import ./pictures { Picture, picture_of }
 import ./report { Oyster, Region, Report }
-
-// Each oval is given by its center, and by how far it reaches along a row and along a column.
-fn picture_of(width: Int, height: Int, ovals: [(F64, F64, F64, F64)]) -> Picture {
-  Picture.of_ovals(width, height, ovals.map(((x, y, across, down)) => Oval {
-    x,
-    y,
-    length: 2.0 * across,
-    width: 2.0 * down,
-  }))
-}
-
-fn mask_of(picture: Picture) -> Mask {
-  Mask { pixels: picture.pixels, width: picture.grid.width, height: picture.grid.height }
-}
-
-fn recorded(picture: Picture, mm_per_pixel: F64, settings: Settings = Settings {}) -> TrayRecord {
-  var labels = picture.stale_labels()
-  record_tray(mask_of(picture), mm_per_pixel, settings, edit labels)
-}
 
 // Three oysters.
 fn tray_p(mm_per_pixel: F64 = 0.25, settings: Settings = Settings {}) -> TrayRecord {

@@ -1,10 +1,4 @@
-import ./pictures { Oval, Picture, SmallSide, disc, packed_tray, parse_labels }
-
-fn labeled(picture: Picture, max_neck_ratio: F64 = 0.8) -> (Size, List<u32>) {
-  var labels = picture.stale_labels()
-  count = split(picture.grid, picture.pixels, max_neck_ratio, edit labels)
-  (count, labels)
-}
+import ./pictures { Oval, Picture, SmallSide, disc, divided, packed_tray, parse_labels }
 
 test is_convincing {
   15.0, 20.0, 0.75 => true
@@ -34,12 +28,12 @@ test "a neck is cut, a stub isn't, and labels follow the rows" {
     ...22222..
     ...22222..
     """)
-  expect labeled(picture) == (2, expected)
+  expect divided(picture) == (2, expected)
 }
 
 test "one shell stays whole, at any angle and however long it is" {
   (width, degrees) = (each(7.0, 20.0, 45.0), F64(each(0..18) * 10))
-  expect labeled(Picture.of_ovals(80, 80, [
+  expect divided(Picture.of_ovals(80, 80, [
     Oval { x: 40.3, y: 39.6, length: 70.0, width, degrees },
   ])).0 == 1
 }
@@ -47,19 +41,19 @@ test "one shell stays whole, at any angle and however long it is" {
 test "a hole in a silhouette doesn't split it" {
   shell = Oval { x: 45.0, y: 30.0, length: 80.0, width: 36.0, degrees: 20.0 }
   hole = disc(each(30.0, 45.0), each(24.0, 30.0), each(1.0, 6.0))
-  expect labeled(Picture.of_ovals(90, 60, [shell]).without(hole)).0 == 1
+  expect divided(Picture.of_ovals(90, 60, [shell]).without(hole)).0 == 1
 }
 
 test "the ratio decides whether a neck is convincing" {
   // The neck is 0.66 of a disc's width.
   pair = Picture.of_ovals(90, 50, [disc(30.0, 25.0, 40.0), disc(60.0, 25.0, 40.0)])
-  expect labeled(pair, 0.72).0 == 2
-  expect labeled(pair, 0.6).0 == 1
+  expect divided(pair, 0.72).0 == 2
+  expect divided(pair, 0.6).0 == 1
 }
 
 test "shells that touch on all sides come apart" {
   discs = List.filled_by(16, i => disc(F64(15 + i % 4 * 20), F64(15 + i / 4 * 20), 21.0))
-  expect labeled(Picture.of_ovals(90, 90, discs)).0 == 16
+  expect divided(Picture.of_ovals(90, 90, discs)).0 == 16
 }
 
 // A line across the shell's body could end on the one that leans on it.
@@ -68,7 +62,7 @@ test "a shell that another leans on stays whole" {
   (x, width) = (F64(each(0..6) * 5 + 25), each(10.0, 20.0))
   leaning = Oval { x, y: 33.0 - shell.width / 2.0, length: 40.0, width, degrees: each(70.0, 90.0) }
   picture = Picture.of_ovals(80, 70, [shell, leaning])
-  labels = labeled(picture).1
+  labels = divided(picture).1
   expect labels[50 * 80 + 10..50 * 80 + 70].all(label => label == labels[50 * 80 + 40])
 }
 
@@ -86,8 +80,8 @@ test "a neck has to be 2 pixels narrower than its thinner side, whatever the rat
     ########
     ########
     """)
-  expect labeled(pinched, 0.99).0 == 2
-  expect labeled(barely_pinched, 0.99).0 == 1
+  expect divided(pinched, 0.99).0 == 2
+  expect divided(barely_pinched, 0.99).0 == 1
 }
 
 type Percent = Int where 1 <= it <= 99
@@ -107,7 +101,7 @@ fn unbroken_lines(contacts: [Point]) -> List<List<Point>> {
 
 // Looks at every two pixels that touch, with none of the basins or spans that `split` keeps.
 fn expect_whole_regions_with_narrow_necks(picture: Picture, ratio: F64) {
-  (count, labels) = labeled(picture, ratio)
+  (count, labels) = divided(picture, ratio)
   thicknesses = picture.depths().map(squared => 2.0 * F64(squared).sqrt() - 1.0)
   var widths = List.filled(count + 1, 0.0)
   for at, thickness in thicknesses { widths[labels[at]] = max(widths[labels[at]], thickness) }

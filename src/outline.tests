@@ -1,5 +1,4 @@
-import ./necks
-import ./pictures { Oval, Picture, SmallSide, disc }
+import ./pictures { Oval, Picture, SmallSide, disc, divided }
 import ./tally { tally_labels }
 
 fn measures_of(picture: Picture) -> Measures {
@@ -51,12 +50,6 @@ test "an oval measures true to a pixel at any angle" {
   expect (measures.length - oval.length).abs() <= 1.0
   expect (measures.width - oval.width).abs() <= 1.0
   expect measures.notch_depth < 2.0
-}
-
-fn divided(picture: Picture) -> (Size, List<u32>) {
-  var labels = picture.stale_labels()
-  count = necks.split(picture.grid, picture.pixels, 0.8, edit labels)
-  (count, labels)
 }
 
 // Finds each region's outer points without walking around it.

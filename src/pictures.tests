@@ -4,6 +4,7 @@ import graph { UnionFind }
 import random
 import ./depth
 import ./grid { Grid, Point, side_steps }
+import ./necks
 
 pub data Picture { grid: Grid, pixels: List<u8> }
 
@@ -35,6 +36,11 @@ pub fn Picture.noise(width: SmallSide, height: SmallSide, seed: u32) -> Picture 
 
 // Its sizes are in pixels, and it's turned clockwise from lying along a row.
 pub data Oval { x: F64, y: F64, length: F64, width: F64, degrees: F64 = 0.0 }
+
+// An oval by its center, and by how far it reaches along a row and along a column.
+pub fn oval(x: F64, y: F64, across: F64, down: F64) -> Oval {
+  Oval { x, y, length: 2.0 * across, width: 2.0 * down }
+}
 
 pub fn disc(x: F64, y: F64, diameter: F64) -> Oval {
   Oval { x, y, length: diameter, width: diameter }
@@ -129,6 +135,11 @@ pub fn Picture.of_ovals(width: Int, height: Int, ovals: [Oval]) -> Picture {
   Picture { grid, pixels }
 }
 
+// Each tuple has the arguments of `oval`.
+pub fn picture_of(width: Int, height: Int, ovals: [(F64, F64, F64, F64)]) -> Picture {
+  Picture.of_ovals(width, height, ovals.map(((x, y, across, down)) => oval(x, y, across, down)))
+}
+
 // Turns an oval to bare tray.
 pub fn Picture.without(take self, hole: Oval) -> Picture {
   for at in 0..@pixels.size {
@@ -142,6 +153,13 @@ pub fn Picture.depths(self) -> List<u32> { depth.squared_depths(@grid, @pixels) 
 
 // A label image that holds rubbish, as a caller's may.
 pub fn Picture.stale_labels(self) -> List<u32> { List.filled(@pixels.size, u32(77)) }
+
+// Splits a picture at its necks, and returns the number of regions and their labels.
+pub fn divided(picture: Picture, max_neck_ratio: F64 = 0.8) -> (Size, List<u32>) {
+  var labels = picture.stale_labels()
+  count = necks.split(picture.grid, picture.pixels, max_neck_ratio, edit labels)
+  (count, labels)
+}
 
 // A few shells thrown anywhere, so that some touch, some overlap and some cross the edge.
 pub fn Picture.heap(seed: u32) -> Picture {

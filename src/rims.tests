@@ -1,22 +1,13 @@
 // Tests of trays that have a rim, through the library's own calls.
 
-import /oysters { Mask, grade_tray, grade_tray_with_rim, record_tray_with_rim, summarize_lot }
+import /oysters { grade_tray_with_rim, summarize_lot }
+import ./calls { counts, graded, mask_of, recorded, rows }
 import ./grading { Settings, Verdict }
 import ./head_count { Shells }
 import ./lot { RegionCounts }
-import ./pictures { Oval, Picture, SmallSide }
+import ./pictures { Oval, Picture, SmallSide, picture_of }
 import ./record { TrayRecord }
 import ./report { Region, Report }
-
-// Each oval is given by its center, and by how far it reaches along a row and along a column.
-fn picture_of(width: Int, height: Int, ovals: [(F64, F64, F64, F64)]) -> Picture {
-  Picture.of_ovals(width, height, ovals.map(((x, y, across, down)) => Oval {
-    x,
-    y,
-    length: 2.0 * across,
-    width: 2.0 * down,
-  }))
-}
 
 // Sets every pixel of the first and last so many columns and rows.
 fn with_band(take picture: Picture, columns: Int, rows: Int, value: u8 = 1) -> Picture {
@@ -32,34 +23,8 @@ fn with_band(take picture: Picture, columns: Int, rows: Int, value: u8 = 1) -> P
   picture
 }
 
-fn mask_of(picture: Picture) -> Mask {
-  Mask { pixels: picture.pixels, width: picture.grid.width, height: picture.grid.height }
-}
-
-fn graded(picture: Picture, rim: Int, mm_per_pixel: F64 = 0.25) -> (Report, List<u32>) {
-  var labels = picture.stale_labels()
-  report = grade_tray_with_rim(mask_of(picture), rim, mm_per_pixel, Settings {}, edit labels)
-  (report, labels)
-}
-
-fn graded_with_no_rim(picture: Picture, mm_per_pixel: F64 = 0.25) -> (Report, List<u32>) {
-  var labels = picture.stale_labels()
-  report = grade_tray(mask_of(picture), mm_per_pixel, Settings {}, edit labels)
-  (report, labels)
-}
-
-fn recorded(picture: Picture, rim: Int) -> TrayRecord {
-  var labels = picture.stale_labels()
-  record_tray_with_rim(mask_of(picture), rim, 0.25, Settings {}, edit labels)
-}
-
 fn shells_in(trays: [TrayRecord]) -> Shells? {
   summarize_lot(trays, Settings {}).head_count?.shells
-}
-
-// The numbers of oysters, cut shells, clumps and pieces of debris.
-fn counts(report: Report) -> (Int, Int, Int, Int) {
-  (report.graded.size, report.cut.size, report.clumps.size, report.debris.size)
 }
 
 fn tray_o() -> Picture {
@@ -83,43 +48,46 @@ fn expect_oysters_of_o(report: Report, first_label: u32) {
 }
 
 test "the rim is one region of debris, and adds nothing to the head count" {
-  (report, _) = graded(tray_f(), 8)
+  (report, _) = graded(tray_f(), rim: 8)
   expect counts(report) == (3, 0, 0, 1)
   expect report.debris[0] == Region { label: 1, area: 6144, center_x: 159.5, center_y: 39.5 }
   expect_oysters_of_o(report, 2)
-  expect shells_in([recorded(tray_f(), 8)])?.total == 3
+  expect shells_in([recorded(tray_f(), rim: 8)])?.total == 3
 }
 
-test "a rim may be wider than its band" { expect graded(tray_f(), 12) == graded(tray_f(), 8) }
+test "a rim may be wider than its band" {
+  expect graded(tray_f(), rim: 12) == graded(tray_f(), rim: 8)
+}
 
 test "with no rim, or one of 0, the band is a cut region" {
-  (report, labels) = graded_with_no_rim(tray_f())
+  (report, labels) = graded(tray_f())
   expect counts(report) == (3, 1, 0, 0) and report.cut[0].label == 1
-  expect report.graded == graded(tray_f(), 8).0.graded
-  expect graded(tray_f(), 0) == (report, labels)
-  expect shells_in([recorded(tray_f(), 0)])?.total == 6
+  expect report.graded == graded(tray_f(), rim: 8).0.graded
+  expect graded(tray_f(), rim: 0) == (report, labels)
+  expect shells_in([recorded(tray_f(), rim: 0)])?.total == 6
 }
 
 test "a rim that's all bare is no region" {
-  (report, _) = graded(tray_o(), 8)
+  (report, _) = graded(tray_o(), rim: 8)
   expect counts(report) == (3, 0, 0, 0) and report.label_count == 3
   expect_oysters_of_o(report, 1)
 }
 
 test "bands that aren't joined have one label" {
-  (report, labels) = graded(tray_g(), 6)
+  (report, labels) = graded(tray_g(), rim: 6)
   expect counts(report) == (0, 0, 1, 1) and labels[0] == 1 and labels[139] == 1
   expect report.debris[0] == Region { label: 1, area: 1680, center_x: 69.5, center_y: 69.5 }
   expect report.clumps[0].label == 2 and report.clumps[0].area == 2905
 }
 
 test "the rim's label follows the scan of the rows" {
-  (report, _) = graded(picture_of(100, 80, [(50.0, 30.0, 20.0, 20.0), (50.0, 78.0, 1.0, 1.0)]), 4)
+  (report, _) =
+    graded(picture_of(100, 80, [(50.0, 30.0, 20.0, 20.0), (50.0, 78.0, 1.0, 1.0)]), rim: 4)
   expect report.graded[0].region.label == 1 and report.debris[0].label == 2
 }
 
 test "trays with different rims can be in one lot" {
-  summary = summarize_lot([recorded(tray_f(), 8), recorded(tray_g(), 6)], Settings {})
+  summary = summarize_lot([recorded(tray_f(), rim: 8), recorded(tray_g(), rim: 6)], Settings {})
   expect summary.regions == RegionCounts { graded: 3, clumps: 1, cut: 0, debris: 2 }
   expect summary.head_count is some(heads)
     and heads.typical_area_mm2.to_fixed(3) == "117.146"
@@ -129,12 +97,12 @@ test "trays with different rims can be in one lot" {
 test "a rim that's negative or leaves no pixel is refused, and the labels are left alone" {
   (width, height, widest) = each((320, 80, 39), (80, 320, 39), (81, 81, 40), (1, 1, 0))
   bare = picture_of(width, height, [])
-  expect graded(bare, widest).0 == Report {}
+  expect graded(bare, rim: widest).0 == Report {}
 
   var labels = bare.stale_labels()
   for rim in [widest + 1, -1, Int.max_value(), Int.min_value()] {
     expect grade_tray_with_rim(mask_of(bare), rim, 0.25, Settings {}, edit labels) fails :bad_rim
-    expect recorded(bare, rim) fails :bad_rim
+    expect recorded(bare, rim: rim) fails :bad_rim
   }
 
   expect labels == bare.stale_labels()
@@ -150,95 +118,98 @@ test "a bad scale is named before a bad setting, and that before a bad rim" {
 }
 
 test "a shell that lies partly in the rim is cut" {
-  expect counts(graded(picture_of(100, 60, [(44.0, 30.0, 40.0, 20.0)]), 8).0) == (0, 1, 0, 1)
+  expect counts(graded(picture_of(100, 60, [(44.0, 30.0, 40.0, 20.0)]), rim: 8).0) == (0, 1, 0, 1)
 }
 
 test "a pinhole at the rim's border neither divides a cut shell nor gets it graded" {
   whole = picture_of(60, 40, [(30.0, 12.0, 16.0, 8.0)])
   pierced = whole.without(Oval { x: 30.0, y: F64(each(8..=10)), length: 3.0, width: 3.0 })
-  expect counts(graded(whole, 8).0) == (0, 1, 0, 1)
-  expect counts(graded(pierced, 8).0) == (0, 1, 0, 1)
+  expect counts(graded(whole, rim: 8).0) == (0, 1, 0, 1)
+  expect counts(graded(pierced, rim: 8).0) == (0, 1, 0, 1)
 }
 
 test "a speck that touches the rim's pixel at a corner is cut, and isn't debris" {
-  (report, _) = graded(Picture.parse("#.....\n.#..#.\n......"), 1)
+  (report, _) = graded(Picture.parse("#.....\n.#..#.\n......"), rim: 1)
   expect counts(report) == (0, 1, 0, 2) and report.cut[0].label == 2
 }
 
 test "a shell that runs through the rim to the picture's edge is still cut" {
   (x, y) = each((30.0, 50.0), (79.0, 50.0), (55.0, 20.0), (55.0, 80.0))
   (rim, band) = each((1, 0), (1, 1), (8, 0), (8, 8), (12, 8))
-  (report, _) = graded(with_band(picture_of(110, 100, [(x, y, 40.0, 20.0)]), band, band), rim)
+  (report, _) = graded(with_band(picture_of(110, 100, [(x, y, 40.0, 20.0)]), band, band), rim: rim)
   expect counts(report) == (0, 1, 0, 1)
 }
 
 test "an oyster that leans on such a shell is graded, unless its own tip is in the rim" {
   (x, expected) = each((48.0, (1, 1, 0, 1)), (44.0, (0, 2, 0, 1)))
   pair = picture_of(110, 100, [(30.0, 30.0, 40.0, 20.0), (x, 68.0, 40.0, 20.0)])
-  expect counts(graded(pair, 8).0) == expected
+  expect counts(graded(pair, rim: 8).0) == expected
 }
 
 test "a shell that leans on the band is cut, even at a convincing neck" {
   tray = with_band(picture_of(110, 100, [(55.0, 40.0, 30.0, 20.0)]), 20, 20)
-  expect counts(graded_with_no_rim(tray).0) == (1, 1, 0, 0)
-  expect counts(graded(tray, 20).0) == (0, 1, 0, 1)
+  expect counts(graded(tray).0) == (1, 1, 0, 0)
+  expect counts(graded(tray, rim: 20).0) == (0, 1, 0, 1)
 }
 
 // With no rim, the middle one touches the band's region in two places, and is joined to it.
 test "a shell that's clear of the rim is graded, whatever the band does to its neighbors" {
   ovals = [(75.0, 46.0, 20.0, 20.0), (108.0, 68.0, 20.0, 20.0), (141.0, 46.0, 20.0, 20.0)]
   tray = with_band(picture_of(220, 150, ovals), 40, 40)
-  expect counts(graded_with_no_rim(tray).0) == (0, 1, 0, 0)
-  expect counts(graded(tray, 40).0) == (1, 2, 0, 1)
+  expect counts(graded(tray).0) == (0, 1, 0, 0)
+  expect counts(graded(tray, rim: 40).0) == (1, 2, 0, 1)
 }
 
 test "a clump whose notches are in the rim is cut" {
   cross = picture_of(160, 160, [(45.0, 80.0, 40.0, 15.0), (25.0, 80.0, 15.0, 40.0)])
-  expect counts(graded_with_no_rim(with_band(cross, 42, 42, value: 0)).0) == (1, 0, 0, 0)
-  expect counts(graded(cross, 42).0) == (0, 1, 0, 1)
+  expect counts(graded(with_band(cross, 42, 42, value: 0)).0) == (1, 0, 0, 0)
+  expect counts(graded(cross, rim: 42).0) == (0, 1, 0, 1)
 }
 
 fn cut_areas(report: Report) -> List<Int> { report.cut.map(region => region.area) }
 
 test "a thin shell that runs under the band to the picture's edge is cut" {
-  (report, _) = graded(with_band(picture_of(320, 240, [(60.0, 120.0, 60.0, 10.0)]), 20, 20), 20)
+  (report, _) =
+    graded(with_band(picture_of(320, 240, [(60.0, 120.0, 60.0, 10.0)]), 20, 20), rim: 20)
   expect counts(report) == (0, 1, 0, 1) and cut_areas(report) == [1667]
 }
 
 test "a shell whose tip is in the rim is cut, with a band or without" {
   band = each(0, 20)
-  (report, _) = graded(with_band(picture_of(200, 140, [(48.0, 70.0, 40.0, 12.0)]), band, band), 20)
+  (report, _) =
+    graded(with_band(picture_of(200, 140, [(48.0, 70.0, 40.0, 12.0)]), band, band), rim: 20)
   expect counts(report) == (0, 1, 0, 1) and cut_areas(report) == [1361]
 }
 
 test "a whole shell that leans on the band is cut" {
-  (report, _) = graded(with_band(picture_of(200, 140, [(60.0, 70.0, 40.0, 20.0)]), 20, 20), 20)
+  (report, _) = graded(with_band(picture_of(200, 140, [(60.0, 70.0, 40.0, 20.0)]), 20, 20), rim: 20)
   expect counts(report) == (0, 1, 0, 1) and cut_areas(report) == [2509]
 }
 
 test "a small shell that leans on the band drops out of the head count" {
   ovals = [(60.0, 60.0, 45.0, 25.0), (160.0, 60.0, 45.0, 25.0), (250.0, 20.0, 20.0, 12.9)]
-  bare_rim = recorded(picture_of(320, 120, ovals), 8)
+  bare_rim = recorded(picture_of(320, 120, ovals), rim: 8)
   expect counts(bare_rim.report) == (3, 0, 0, 0) and shells_in([bare_rim])?.total == 3
 
-  banded = recorded(with_band(picture_of(320, 120, ovals), 8, 8), 8)
+  banded = recorded(with_band(picture_of(320, 120, ovals), 8, 8), rim: 8)
   expect counts(banded.report) == (2, 1, 0, 1) and cut_areas(banded.report) == [805]
   expect shells_in([banded])?.total == 2
 }
 
 test "what's too long for one oyster is cut if it touches the band, and isn't a clump" {
   too_long = picture_of(380, 100, [(190.0, 50.0, 170.0, 40.0)])
-  (alone, _) = graded_with_no_rim(too_long)
+  (alone, _) = graded(too_long)
   expect counts(alone) == (0, 0, 1, 0) and alone.clumps[0].area == 21_341
 
-  (banded, _) = graded(with_band(too_long, 10, 10), 10)
+  (banded, _) = graded(with_band(too_long, 10, 10), rim: 10)
   expect counts(banded) == (0, 1, 0, 1) and cut_areas(banded) == [21_340]
   expect banded.debris[0].area == 9200
 }
 
 test "a shell is graded if it's a pixel clear of the band, or beside a bare rim" {
   (x, band) = each((61.0, 20), (60.0, 0))
-  (report, _) = graded(with_band(picture_of(200, 140, [(x, 70.0, 40.0, 20.0)]), band, band), 20)
+  (report, _) =
+    graded(with_band(picture_of(200, 140, [(x, 70.0, 40.0, 20.0)]), band, band), rim: 20)
   expect report.graded.map(oyster => oyster.grade.length_mm) == [20.25] and report.cut.is_empty()
 }
 
@@ -249,18 +220,9 @@ test "a tray's rounded corner is cut, and counts as no shell" {
     if pixel == 0 { tray.pixels[at / 38 * 320 + at % 38] = 1 }
   }
 
-  (report, _) = graded(tray, 8)
+  (report, _) = graded(tray, rim: 8)
   expect counts(report) == (2, 1, 0, 1) and report.cut[0].label == 2 and cut_areas(report) == [225]
-  expect shells_in([recorded(tray, 8)])?.total == 2
-}
-
-// All that's reported of each label, in order of label.
-fn rows(report: Report) -> List<(Region, Verdict)> {
-  var found = report.graded.map(oyster => (oyster.region, Verdict.graded(oyster.grade)))
-  for region in report.cut { found.push((region, :cut)) }
-  for region in report.clumps { found.push((region, :clump)) }
-  for region in report.debris { found.push((region, :debris)) }
-  found.sorted_by(((region, _)) => region.label)
+  expect shells_in([recorded(tray, rim: 8)])?.total == 2
 }
 
 // How many rows or columns lie between a pixel and the nearest edge.
@@ -272,7 +234,7 @@ fn margin(at: Size, grid: Grid) -> Int {
 // Works out the whole answer by README.md's rules for a rim, from a call with no rim.
 fn expect_answer_by_the_rules(picture: Picture, rim: Int, mm_per_pixel: F64) {
   (grid, filled) = (picture.grid, picture.with_pinholes_filled())
-  (inside, inside_labels) = graded_with_no_rim(with_band(filled, rim, rim, value: 0), mm_per_pixel)
+  (inside, inside_labels) = graded(with_band(filled, rim, rim, value: 0), mm_per_pixel)
   inside_rows = rows(inside)
 
   var touched = Set<u32>()
@@ -308,7 +270,7 @@ fn expect_answer_by_the_rules(picture: Picture, rim: Int, mm_per_pixel: F64) {
     for at in pixels { expected_labels[at] = region.label }
   }
 
-  (report, labels) = graded(picture, rim, mm_per_pixel)
+  (report, labels) = graded(picture, mm_per_pixel, rim)
   expect report.label_count == expected_rows.size
   expect rows(report) == expected_rows
   expect labels == expected_labels
