@@ -8,19 +8,16 @@ import ./head_count { Estimate, Shells }
 import ./pictures { Picture, picture_of }
 import ./report { Oyster, Region, Report }
 
-// Three oysters.
-fn tray_p(mm_per_pixel: F64 = 0.25, settings: Settings = Settings {}) -> TrayRecord {
+fn three_oysters(mm_per_pixel: F64 = 0.25, settings: Settings = Settings {}) -> TrayRecord {
   ovals = [(50.0, 30.0, 36.0, 20.0), (150.0, 30.0, 20.0, 20.0), (240.0, 30.0, 45.0, 15.0)]
   recorded(picture_of(300, 60, ovals), mm_per_pixel, settings)
 }
 
-// One clump.
-fn tray_x(mm_per_pixel: F64 = 0.25) -> TrayRecord {
+fn one_clump(mm_per_pixel: F64 = 0.25) -> TrayRecord {
   recorded(picture_of(120, 120, [(60.0, 60.0, 40.0, 15.0), (60.0, 60.0, 15.0, 40.0)]), mm_per_pixel)
 }
 
-// Two cut shells and a speck.
-fn tray_e() -> TrayRecord {
+fn two_cut_and_a_speck() -> TrayRecord {
   ovals = [(30.0, 30.0, 40.0, 20.0), (225.0, 30.0, 40.0, 20.0), (120.0, 30.0, 3.0, 3.0)]
   recorded(picture_of(200, 60, ovals), 0.25)
 }
@@ -47,7 +44,7 @@ fn typical_of(summary: Summary) -> Text {
   "{summary.heads().typical_area_mm2.to_fixed(3)} {summary.heads().area_source}"
 }
 
-fn expect_sizes_of_p(summary: Summary) {
+fn expect_sizes_of_three_oysters(summary: Summary) {
   expect lengths_of(summary) == "10.250 18.250 17.083 22.750 5.169"
   expect size_table(summary) == [(0, 0, 0), (1, 0, 0), (0, 1, 0), (0, 0, 1), (0, 0, 0), (0, 0, 0)]
 }
@@ -65,18 +62,19 @@ test "a record has the labels and the report that grading gives" (seed: u32) {
 }
 
 test "one tray of oysters" {
-  expect tray_p().report.graded.map(oyster => oyster.region.area).sorted() == [1257, 2117, 2249]
-  summary = summary_of([tray_p()])
-  expect_sizes_of_p(summary)
+  expect three_oysters().report.graded.map(oyster => oyster.region.area).sorted()
+    == [1257, 2117, 2249]
+  summary = summary_of([three_oysters()])
+  expect_sizes_of_three_oysters(summary)
   expect summary.regions == RegionCounts { graded: 3, clumps: 0, cut: 0, debris: 0 }
   expect typical_of(summary) == "117.146 lot_mean" and summary.heads().shells.total == 3
 }
 
 test "oysters, a clump and cut shells, in any order" {
-  trays = [tray_p(), tray_x(), tray_e()]
+  trays = [three_oysters(), one_clump(), two_cut_and_a_speck()]
   order = each([0, 1, 2], [0, 2, 1], [1, 0, 2], [1, 2, 0], [2, 0, 1], [2, 1, 0])
   summary = summary_of(order.map(at => trays[at]))
-  expect_sizes_of_p(summary)
+  expect_sizes_of_three_oysters(summary)
   expect summary.regions == RegionCounts { graded: 3, clumps: 1, cut: 2, debris: 1 }
   expect typical_of(summary) == "117.146 lot_mean"
 
@@ -89,15 +87,15 @@ test "oysters, a clump and cut shells, in any order" {
 }
 
 test "a clump's area is by its own tray's scale" {
-  expect summary_of([tray_p(), tray_x(0.5)]).heads().shells
+  expect summary_of([three_oysters(), one_clump(0.5)]).heads().shells
     == Shells { graded: 3, in_clumps: 6, in_cut: 0, total: 9 }
 }
 
 test "a later tray at another scale changes an earlier one's count" {
-  expect summary_of([tray_p(), tray_x()]).heads().shells
+  expect summary_of([three_oysters(), one_clump()]).heads().shells
     == Shells { graded: 3, in_clumps: 2, in_cut: 0, total: 5 }
 
-  after = summary_of([tray_p(), tray_x(), tray_p(0.5)])
+  after = summary_of([three_oysters(), one_clump(), three_oysters(0.5)])
   expect size_table(after) == [(0, 0, 0), (1, 0, 0), (0, 1, 0), (1, 0, 1), (0, 1, 0), (0, 0, 1)]
   expect lengths_of(after) == "10.250 21.625 25.625 45.500 11.822"
   expect typical_of(after) == "292.865 lot_mean"
@@ -105,20 +103,20 @@ test "a later tray at another scale changes an earlier one's count" {
 }
 
 test "a clump alone" {
-  summary = summary_of([tray_x()])
+  summary = summary_of([one_clump()])
   expect_no_sizes(summary)
   expect summary.regions == RegionCounts { graded: 0, clumps: 1, cut: 0, debris: 0 }
   expect summary.head_count is none
 
   // It's exactly two and a half of these.
-  given = summary_of([tray_x()], 72.625)
+  given = summary_of([one_clump()], 72.625)
   expect_no_sizes(given)
   expect typical_of(given) == "72.625 given" and given.heads().shells.total == 3
 }
 
 test "a clump is at least one shell, and a cut region may be none" {
-  summary = summary_of([tray_p(), tray_x(), tray_e()], 1000.0)
-  expect_sizes_of_p(summary)
+  summary = summary_of([three_oysters(), one_clump(), two_cut_and_a_speck()], 1000.0)
+  expect_sizes_of_three_oysters(summary)
   expect summary.heads().trays[2].cut.map(piece => piece.shells) == [0, 0]
   expect summary.heads().shells == Shells { graded: 3, in_clumps: 1, in_cut: 0, total: 4 }
 }
@@ -131,7 +129,7 @@ test "no trays" {
 }
 
 test "a bad or tiny typical area is refused, and the lot can still be counted" {
-  trays = [tray_p(), tray_x()]
+  trays = [three_oysters(), one_clump()]
   for area in [0.0, -1.0, F64.infinity(), F64.nan()] {
     expect summary_of(trays, area) fails :bad_typical_area
     expect summary_of([], area) fails :bad_typical_area
@@ -143,7 +141,8 @@ test "a bad or tiny typical area is refused, and the lot can still be counted" {
 
 test "the size table has the lot's own grades" {
   settings = Settings { grade_starts_mm: [20.0] }
-  expect size_table(summarize_lot([tray_p(0.25, settings)], settings)) == [(1, 1, 0), (0, 0, 1)]
+  expect size_table(summarize_lot([three_oysters(0.25, settings)], settings))
+    == [(1, 1, 0), (0, 0, 1)]
 }
 
 test "a tray that was graded with any other setting is refused" {
@@ -157,7 +156,7 @@ test "a tray that was graded with any other setting is refused" {
     Settings { oval_elongation: 1.31 },
     Settings { long_elongation: 2.01 },
   ] {
-    trays = [tray_x(), tray_p(0.25, other)]
+    trays = [one_clump(), three_oysters(0.25, other)]
     expect summarize_lot(trays, Settings {}) fails :other_settings(1)
     expect summarize_lot(trays, other) fails :other_settings(0)
   }
@@ -169,12 +168,15 @@ test "bad settings are refused, even with no trays" {
 
 test "a bad scale is refused, both in grading and in a record" {
   scale = each(0.0, -1.0, F64.infinity(), F64.nan())
-  expect tray_x(scale) fails :bad_scale
-  expect summary_of([tray_e(), TrayRecord { ..tray_x(), mm_per_pixel: scale }]) fails :bad_scale(1)
+  expect one_clump(scale) fails :bad_scale
+  expect summary_of([
+    two_cut_and_a_speck(),
+    TrayRecord { ..one_clump(), mm_per_pixel: scale },
+  ]) fails :bad_scale(1)
 }
 
 test "a record with an impossible oyster is refused" {
-  var damaged = tray_p()
+  var damaged = three_oysters()
   edit oyster = damaged.report.graded[1]
   match each(0..4) {
     0 => oyster.region.area = each(0, 1 << 32)
@@ -183,7 +185,7 @@ test "a record with an impossible oyster is refused" {
     else => oyster.grade = Grade { ..oyster.grade, length_mm: F64.infinity(), size: 5 }
   }
 
-  expect summary_of([tray_x(), damaged]) fails :damaged_record(1)
+  expect summary_of([one_clump(), damaged]) fails :damaged_record(1)
 }
 
 // A record with regions of these many pixels. An oyster's length and shape follow from its area.
@@ -241,10 +243,10 @@ test "a count is given up to the most that 64 bits hold" {
 }
 
 test "a tray with an absurd scale is named" {
-  expect summary_of([tray_p(), tray_x(1e200)]) fails :too_many_in_tray(1)
+  expect summary_of([three_oysters(), one_clump(1e200)]) fails :too_many_in_tray(1)
 
   settings = Settings { max_length_mm: F64.max_value() }
-  trays = [tray_p(0.25, settings), tray_p(1e200, settings)]
+  trays = [three_oysters(0.25, settings), three_oysters(1e200, settings)]
   expect summarize_lot(trays, settings) fails :area_too_large(1)
   expect summarize_lot(trays, settings, 100.0).heads().shells.total == 6
 }
@@ -339,7 +341,8 @@ test "clumps, cut shells and debris move no size figure" (seed: u32) {
   trays = drawn_lot(seed)
   graded_only =
     trays.map(tray => TrayRecord { ..tray, report: Report { graded: tray.report.graded } })
-  (whole, bare) = (summary_of(trays + [tray_x(), tray_e()]), summary_of(graded_only))
+  (whole, bare) =
+    (summary_of(trays + [one_clump(), two_cut_and_a_speck()]), summary_of(graded_only))
   expect whole.sizes == bare.sizes and whole.lengths == bare.lengths
   expect whole.head_count?.typical_area_mm2 == bare.head_count?.typical_area_mm2
 }

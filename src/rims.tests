@@ -27,18 +27,18 @@ fn shells_in(trays: [TrayRecord]) -> Shells? {
   summarize_lot(trays, Settings {}).head_count?.shells
 }
 
-fn tray_o() -> Picture {
+fn three_oysters() -> Picture {
   ovals = [(60.0, 40.0, 36.0, 20.0), (160.0, 40.0, 20.0, 20.0), (250.0, 40.0, 45.0, 15.0)]
   picture_of(320, 80, ovals)
 }
 
-fn tray_f() -> Picture { with_band(tray_o(), 8, 8) }
+fn oysters_in_a_band() -> Picture { with_band(three_oysters(), 8, 8) }
 
-fn tray_g() -> Picture {
+fn clump_between_bands() -> Picture {
   with_band(picture_of(140, 140, [(70.0, 70.0, 40.0, 15.0), (70.0, 70.0, 15.0, 40.0)]), 6, 0)
 }
 
-fn expect_oysters_of_o(report: Report, first_label: u32) {
+fn expect_three_oysters(report: Report, first_label: u32) {
   expect report.graded.map(oyster => oyster.region) == [
     Region { label: first_label, area: 2249, center_x: 60.0, center_y: 40.0 },
     Region { label: first_label + 1, area: 1257, center_x: 160.0, center_y: 40.0 },
@@ -48,33 +48,33 @@ fn expect_oysters_of_o(report: Report, first_label: u32) {
 }
 
 test "the rim is one region of debris, and adds nothing to the head count" {
-  (report, _) = graded(tray_f(), rim: 8)
+  (report, _) = graded(oysters_in_a_band(), rim: 8)
   expect counts(report) == (3, 0, 0, 1)
   expect report.debris[0] == Region { label: 1, area: 6144, center_x: 159.5, center_y: 39.5 }
-  expect_oysters_of_o(report, 2)
-  expect shells_in([recorded(tray_f(), rim: 8)])?.total == 3
+  expect_three_oysters(report, 2)
+  expect shells_in([recorded(oysters_in_a_band(), rim: 8)])?.total == 3
 }
 
 test "a rim may be wider than its band" {
-  expect graded(tray_f(), rim: 12) == graded(tray_f(), rim: 8)
+  expect graded(oysters_in_a_band(), rim: 12) == graded(oysters_in_a_band(), rim: 8)
 }
 
 test "with no rim, or one of 0, the band is a cut region" {
-  (report, labels) = graded(tray_f())
+  (report, labels) = graded(oysters_in_a_band())
   expect counts(report) == (3, 1, 0, 0) and report.cut[0].label == 1
-  expect report.graded == graded(tray_f(), rim: 8).0.graded
-  expect graded(tray_f(), rim: 0) == (report, labels)
-  expect shells_in([recorded(tray_f(), rim: 0)])?.total == 6
+  expect report.graded == graded(oysters_in_a_band(), rim: 8).0.graded
+  expect graded(oysters_in_a_band(), rim: 0) == (report, labels)
+  expect shells_in([recorded(oysters_in_a_band(), rim: 0)])?.total == 6
 }
 
 test "a rim that's all bare is no region" {
-  (report, _) = graded(tray_o(), rim: 8)
+  (report, _) = graded(three_oysters(), rim: 8)
   expect counts(report) == (3, 0, 0, 0) and report.label_count == 3
-  expect_oysters_of_o(report, 1)
+  expect_three_oysters(report, 1)
 }
 
 test "bands that aren't joined have one label" {
-  (report, labels) = graded(tray_g(), rim: 6)
+  (report, labels) = graded(clump_between_bands(), rim: 6)
   expect counts(report) == (0, 0, 1, 1) and labels[0] == 1 and labels[139] == 1
   expect report.debris[0] == Region { label: 1, area: 1680, center_x: 69.5, center_y: 69.5 }
   expect report.clumps[0].label == 2 and report.clumps[0].area == 2905
@@ -87,7 +87,10 @@ test "the rim's label follows the scan of the rows" {
 }
 
 test "trays with different rims can be in one lot" {
-  summary = summarize_lot([recorded(tray_f(), rim: 8), recorded(tray_g(), rim: 6)], Settings {})
+  summary = summarize_lot(
+    [recorded(oysters_in_a_band(), rim: 8), recorded(clump_between_bands(), rim: 6)],
+    Settings {},
+  )
   expect summary.regions == RegionCounts { graded: 3, clumps: 1, cut: 0, debris: 2 }
   expect summary.head_count is some(heads)
     and heads.typical_area_mm2.to_fixed(3) == "117.146"
