@@ -111,9 +111,25 @@ static bool counts_within(Score score, double error, double error_by_true_area) 
   return fabs(score.heads - 1) <= error && fabs(score.heads_by_true_area - 1) <= error_by_true_area;
 }
 
-static Score try_tray(const char *name, TrayRecipe recipe) {
+static bool is_in_rim(size_t at, TrayRecipe recipe, int rim) {
+  int x = at % recipe.width, y = at / recipe.width;
+  return x < rim || y < rim || x >= recipe.width - rim || y >= recipe.height - rim;
+}
+
+// A made-up tray, and what the library made of it.
+typedef struct {
+  FakeTray tray;
+  oysters_MutableU32Slice labels;
+  oysters_TrayRecord record;
+  double seconds;
+} Trial;
+
+// Makes up a tray and records it, at a scale that makes its shells 22 mm long on average. A rim may be
+// drawn over the shells as a band. With none, this makes the call that doesn't take one.
+static Trial run_trial(TrayRecipe recipe, int rim, bool has_band) {
   FakeTray tray = make_fake_tray(recipe);
   size_t size = (size_t)recipe.width * recipe.height;
+  for (size_t i = 0; i < size; i++) tray.pixels[i] |= has_band && is_in_rim(i, recipe, rim);
   oysters_Mask mask = {.pixels = {tray.pixels, size}, .width = recipe.width, .height = recipe.height};
   oysters_Settings settings = oysters_default_settings();
   oysters_MutableU32Slice labels = {malloc(size * sizeof(uint32_t)), size};
@@ -121,25 +137,37 @@ static Score try_tray(const char *name, TrayRecipe recipe) {
   double scale = 22 / recipe.mean_length;
 
   clock_t start = clock();
-  oysters_TrayRecordOrProblem result = oysters_record_tray(&mask, scale, &settings, labels);
+  oysters_TrayRecordOrProblem result = rim ? oysters_record_tray_with_rim(&mask, rim, scale, &settings, labels)
+                                           : oysters_record_tray(&mask, scale, &settings, labels);
   double seconds = (double)(clock() - start) / CLOCKS_PER_SEC;
-  assert(result.kind == oysters_TrayRecordOrProblem_ok);
+  assert(result.kind == oysters_TrayRecordOrProblem_ok && result.ok.mm_per_pixel == scale);
+  return (Trial){tray, labels, result.ok, seconds};
+}
 
-  uint32_t *label_of = main_labels(&tray, labels.data, size);
-  Score score = compare(&tray, recipe, label_of, &result.ok.report, scale);
+static void free_trial(Trial trial) {
+  oysters_drop_TrayRecord(&trial.record);
+  free(trial.labels.data);
+  free_fake_tray(trial.tray);
+}
+
+static Score try_tray(const char *name, TrayRecipe recipe) {
+  Trial trial = run_trial(recipe, 0, false);
+  const FakeTray *tray = &trial.tray;
+  double scale = trial.record.mm_per_pixel;
+
+  uint32_t *label_of = main_labels(tray, trial.labels.data, trial.labels.size);
+  Score score = compare(tray, recipe, label_of, &trial.record.report, scale);
   printf("%s: %d of %d graded alone, %d mismeasured, %d clumps and %d fragments graded, "
          "at most %d in a region, %.2f s\n", name, score.alone, score.inside, score.mismeasured,
-         score.clumps, score.fragments, score.most_joined, seconds);
+         score.clumps, score.fragments, score.most_joined, trial.seconds);
 
-  oysters_F64OrNone true_area = {true, true_mean_area(&tray, recipe) * scale * scale};
-  score.heads = count_heads(&result.ok, tray.shell_count, (oysters_F64OrNone){0});
-  score.heads_by_true_area = count_heads(&result.ok, tray.shell_count, true_area);
+  oysters_F64OrNone true_area = {true, true_mean_area(tray, recipe) * scale * scale};
+  score.heads = count_heads(&trial.record, tray->shell_count, (oysters_F64OrNone){0});
+  score.heads_by_true_area = count_heads(&trial.record, tray->shell_count, true_area);
   fflush(stdout);
 
   free(label_of);
-  oysters_drop_TrayRecord(&result.ok);
-  free(labels.data);
-  free_fake_tray(tray);
+  free_trial(trial);
   return score;
 }
 
@@ -156,51 +184,34 @@ static TrayRecipe jammed_tray(int mean_length, double max_overlap) {
   return recipe;
 }
 
-static bool is_in_rim(size_t at, TrayRecipe recipe, int rim) {
-  int x = at % recipe.width, y = at / recipe.width;
-  return x < rim || y < rim || x >= recipe.width - rim || y >= recipe.height - rim;
-}
-
-// Grades a tray with a rim, which may be drawn over its shells as a band. No shell that really reaches
-// the picture's edge may have most of what's left of it graded. Returns the head count, as a part of the
-// shells that are left.
+// No shell that really reaches the picture's edge may have most of what the rim leaves of it graded.
+// Returns the head count, as a part of the shells that are left.
 static double try_rim(TrayRecipe recipe, int rim, bool has_band) {
-  FakeTray tray = make_fake_tray(recipe);
-  size_t size = (size_t)recipe.width * recipe.height;
-  for (size_t i = 0; i < size; i++) tray.pixels[i] |= has_band && is_in_rim(i, recipe, rim);
-  oysters_Mask mask = {.pixels = {tray.pixels, size}, .width = recipe.width, .height = recipe.height};
-  oysters_Settings settings = oysters_default_settings();
-  oysters_MutableU32Slice labels = {malloc(size * sizeof(uint32_t)), size};
-  assert(labels.data);
-
-  oysters_TrayRecordOrProblem result =
-      oysters_record_tray_with_rim(&mask, rim, 22 / recipe.mean_length, &settings, labels);
-  assert(result.kind == oysters_TrayRecordOrProblem_ok);
-  oysters_Report *report = &result.ok.report;
+  Trial trial = run_trial(recipe, rim, has_band);
+  const FakeTray *tray = &trial.tray;
+  const oysters_Report *report = &trial.record.report;
   bool *is_graded = calloc(report->label_count + 1, sizeof *is_graded);
-  int *left = calloc(tray.shell_count + 1, sizeof *left);
-  int *graded = calloc(tray.shell_count + 1, sizeof *graded);
+  int *left = calloc(tray->shell_count + 1, sizeof *left);
+  int *graded = calloc(tray->shell_count + 1, sizeof *graded);
   assert(is_graded && left && graded);
   for (size_t i = 0; i < report->graded.size; i++) is_graded[report->graded.data[i].region.label] = true;
-  for (size_t i = 0; i < size; i++) {
-    left[tray.owners[i]] += !is_in_rim(i, recipe, rim);
-    graded[tray.owners[i]] += is_graded[labels.data[i]];
+  for (size_t i = 0; i < trial.labels.size; i++) {
+    left[tray->owners[i]] += !is_in_rim(i, recipe, rim);
+    graded[tray->owners[i]] += is_graded[trial.labels.data[i]];
   }
 
   int shells_left = 0;
-  for (int shell = 1; shell <= tray.shell_count; shell++) {
-    assert(!reaches_edge(&tray, recipe, shell) || 2 * graded[shell] <= left[shell]);
+  for (int shell = 1; shell <= tray->shell_count; shell++) {
+    assert(!reaches_edge(tray, recipe, shell) || 2 * graded[shell] <= left[shell]);
     shells_left += left[shell] > 0;
   }
 
   printf("%s rim of %d:\n", has_band ? "solid" : "bare", rim);
-  double share = count_heads(&result.ok, shells_left, (oysters_F64OrNone){0});
+  double share = count_heads(&trial.record, shells_left, (oysters_F64OrNone){0});
   free(graded);
   free(left);
   free(is_graded);
-  oysters_drop_TrayRecord(&result.ok);
-  free(labels.data);
-  free_fake_tray(tray);
+  free_trial(trial);
   return share;
 }
 
