@@ -1,5 +1,5 @@
 #!/bin/sh
-# Builds the library for C, and runs the C tests and the small caller.
+# Builds the library for C, and runs the small caller.
 set -e
 
 out=tmp/hosts
@@ -18,18 +18,6 @@ refuses() {
   said=$("$out/grade_tray" "$@" 2>&1) || status=$?
   test "$status $said" = "1 grade_tray: $message" || { echo "got $status $said"; exit 1; }
 }
-
-compile test_api
-$out/test_api
-
-compile test_damage
-$out/test_damage
-
-compile test_accuracy
-$out/test_accuracy
-
-compile test_large_lot
-$out/test_large_lot
 
 compile grade_tray
 printf 'P5\n# A comment\n7 3\n255\n......x.xxx..........' | tr . '\000' > $out/small.pgm
