@@ -5,7 +5,7 @@ part src/call_rule
 
 import ./src/count_rule
 import ./src/depth
-import ./src/grading { BadSetting, Settings, Shape }
+import ./src/grading { Shape }
 import ./src/grid { Grid, max_pixels }
 import ./src/lot { Summary }
 import ./src/necks
@@ -13,10 +13,11 @@ import ./src/numbering { divides_like, is_in_row_order }
 import ./src/outline
 import ./src/pinholes
 import ./src/record { LotProblem, TrayRecord, graded_in }
-import ./src/report { Report, survey }
 import ./src/regions
+import ./src/report { Report, survey }
 import ./src/rim_rule
 import ./src/rims
+import ./src/settings { BadSetting, Settings }
 import ./src/sizes
 import ./src/tally { area_of, reaches_edge }
 import ./src/typical

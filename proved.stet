@@ -1,19 +1,20 @@
 // Rules that compare two calls of the library. Nothing here is built into it.
 
 import ./oysters { Mask, grade_tray, grade_tray_with_rim, summarize_lot }
-import ./src/grading { Settings, Shape }
+import ./src/grading { Shape }
 import ./src/grid { Grid }
 import ./src/lot { Summary }
 import ./src/necks
-import ./src/outline
-import ./src/tally { reaches_edge }
 import ./src/numbering { divides_like }
+import ./src/outline
 import ./src/pinholes { only_patches_pinholes }
 import ./src/proofs/order
 import ./src/record { TrayRecord }
 import ./src/report { Report }
 import ./src/rim_rule
 import ./src/rims
+import ./src/settings { Settings }
+import ./src/tally { reaches_edge }
 
 // Grades a mask, and then the same mask with any of the pixels of its pinholes turned to shell.
 pub fn pinholes_change_nothing(

@@ -1,10 +1,11 @@
 // Helpers that pass a picture to the library's own calls, and read the report.
 
 import /oysters { Mask, default_settings }
-import ./grading { Settings, Verdict }
+import ./grading { Verdict }
 import ./pictures { Picture }
 import ./record { TrayRecord }
 import ./report { Region, Report }
+import ./settings { Settings }
 
 pub fn mask_of(picture: Picture) -> Mask {
   Mask { pixels: picture.pixels, width: picture.grid.width, height: picture.grid.height }

@@ -1,8 +1,8 @@
 // Sums up a lot from the records of its trays.
 
-import ./grading { Settings }
 import ./head_count { HeadCount, count_lot }
 import ./record { LotProblem, TrayRecord, graded_in }
+import ./settings { Settings }
 import ./sizes { Lengths, ShapeCounts }
 import ./typical
 

@@ -1,8 +1,9 @@
 // What the caller keeps of each tray of a lot, and what can be wrong with a lot.
 
-import ./grading { BadSetting, Grade, Settings, falls_in }
+import ./grading { Grade, falls_in }
 import ./grid { max_pixels }
 import ./report { Region, Report }
+import ./settings { BadSetting, Settings }
 
 // All that a lot needs of one tray. It points into nothing that the tray was graded from.
 pub data TrayRecord {

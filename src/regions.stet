@@ -1,13 +1,14 @@
 // Divides a mask whose pinholes are filled into regions, and judges each one.
 
-import ./grading { Settings, Verdict }
+import ./grading { Verdict }
 import ./grid { Grid }
+import ./necks
 import ./outline
 import ./rim_rule { lies_in_rim, touches_rim }
 import ./rims
+import ./settings { Settings }
 import ./tally { reaches_edge, tally_labels }
 import ./watershed { covers }
-import ./necks
 
 // Labels each pixel with its region, and returns the verdict on each label, from label 1 on. The
 // last label is the rim's, and may have no pixels.

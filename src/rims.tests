@@ -2,12 +2,13 @@
 
 import /oysters { grade_tray_with_rim, summarize_lot }
 import ./calls { counts, graded, mask_of, recorded, rows }
-import ./grading { Settings, Verdict }
+import ./grading { Verdict }
 import ./head_count { Shells }
 import ./lot { RegionCounts }
 import ./pictures { Oval, Picture, SmallSide, picture_of }
 import ./record { TrayRecord }
 import ./report { Region, Report }
+import ./settings { Settings }
 
 // Sets every pixel of the first and last so many columns and rows.
 fn with_band(take picture: Picture, columns: Int, rows: Int, value: u8 = 1) -> Picture {

@@ -1,8 +1,9 @@
 // Why the order of a lot's trays changes none of its figures.
 
 import /src/count_rule { lot_area, typical_of }
-import /src/grading { Grade, Settings, Shape }
+import /src/grading { Grade, Shape }
 import /src/record { TrayRecord, graded_in }
+import /src/settings { Settings }
 import /src/sizes
 import /src/typical
 
