@@ -5,7 +5,6 @@ part src/call_rule
 
 import ./src/count_rule
 import ./src/depth
-import ./src/grading { Shape }
 import ./src/grid { Grid, max_pixels }
 import ./src/lot { Summary }
 import ./src/necks
@@ -18,6 +17,7 @@ import ./src/report { Report, survey }
 import ./src/rim_rule
 import ./src/rims
 import ./src/settings { BadSetting, Settings }
+import ./src/shapes { Shape }
 import ./src/sizes
 import ./src/tally { area_of, reaches_edge }
 import ./src/typical

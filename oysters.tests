@@ -1,9 +1,10 @@
 import random
 import ./src/calls { counts, graded, mask_of, rows }
-import ./src/grading { Shape, Verdict }
+import ./src/grading { Verdict }
 import ./src/grid { Point }
 import ./src/pictures { Oval, Picture, SmallSide, disc, oval, packed_tray, touching_pair }
 import ./src/report { Region }
+import ./src/shapes { Shape }
 
 fn report_on(ovals: [Oval]) -> Report { graded(Picture.of_ovals(120, 100, ovals), 0.5).0 }
 
@@ -142,10 +143,10 @@ fn with_hole(take picture: Picture, x: Int, y: Int, side: Int = 1) -> Picture {
 }
 
 // Each oyster's label, area, length, size grade and shape.
-fn size_table(report: Report) -> List<(u32, Int, Text, Int, Shape)> {
+fn size_table(report: Report) -> List<(u32, Int, Text, Int, Shape?)> {
   report.graded.map(oyster => {
     (region, grade) = (oyster.region, oyster.grade)
-    (region.label, region.area, grade.length_mm.to_fixed(2), grade.size, Shape.all[grade.shape])
+    (region.label, region.area, grade.length_mm.to_fixed(2), grade.size, grade.known_shape())
   })
 }
 

@@ -1,7 +1,7 @@
 // Rules that compare two calls of the library. Nothing here is built into it.
 
 import ./oysters { Mask, grade_tray, grade_tray_with_rim, summarize_lot }
-import ./src/grading { Shape }
+import ./src/grading
 import ./src/grid { Grid }
 import ./src/lot { Summary }
 import ./src/necks
@@ -14,6 +14,7 @@ import ./src/report { Report }
 import ./src/rim_rule
 import ./src/rims
 import ./src/settings { Settings }
+import ./src/shapes { Shape }
 import ./src/tally { reaches_edge }
 
 // Grades a mask, and then the same mask with any of the pixels of its pinholes turned to shell.

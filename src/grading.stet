@@ -5,13 +5,7 @@ part proofs/grading
 import ./decimals
 import ./outline { Measures }
 import ./settings { Settings }
-
-pub type Shape = round | oval | long
-
-// Shapes are numbered from 0 to this one. Exporting it also gives C the names of all three.
-export const last_shape = Shape.long
-
-pub fn Shape.number(self) -> u8 { u8(Int(self)) }
+import ./shapes { Shape, shape_of }
 
 // What's known of one whole oyster.
 pub data Grade {
@@ -19,11 +13,15 @@ pub data Grade {
   length_mm: F64,
   // The narrowest slot that its silhouette would pass through.
   width_mm: F64,
-  // How many of `grade_starts_mm` its length has reached.
+  // How many of `grade_starts_mm` its length has reached. It's an Int, and not a Size, so that a
+  // damaged record is refused: a value from C that doesn't fit its type aborts the process.
   size: Int,
-  // The number of its Shape.
+  // The number of its Shape. It's a plain byte for the same reason.
   shape: u8,
 }
+
+// Returns none only for a grade in a damaged record.
+pub fn Grade.known_shape(self) -> Shape? { Shape.from_number(@shape) }
 
 // Whether the shape is that of the reported length over the reported width. It's chosen in pixels,
 // so that the scale's rounding can't move a shell that's exactly on a limit, and so the two
@@ -31,7 +29,8 @@ pub data Grade {
 pub spec fn Grade.shape_matches(self, mm_per_pixel: F64, settings: Settings) -> Bool {
   elongation = @length_mm / @width_mm
   if 1e-9 <= mm_per_pixel <= 1e9 and 1e-9 <= @length_mm <= 1e9 and 1e-9 <= @width_mm <= 1e9 {
-    @shape_allows(elongation * (1.0 - 1e-12), elongation * (1.0 + 1e-12), settings)
+    @known_shape() is some(shape)
+      and shape.allows(elongation * (1.0 - 1e-12), elongation * (1.0 + 1e-12), settings)
   }
 }
 
@@ -41,16 +40,6 @@ pub spec fn Grade.is_consistent(self, mm_per_pixel: F64, settings: Settings) -> 
   falls_in(@length_mm, @size, settings.grade_starts_mm)
     and @shape_matches(mm_per_pixel, settings)
     and not settings.rules_out(@length_mm)
-}
-
-// Whether `high` has reached the start of its shape, and `low` hasn't reached that of the next.
-spec fn Grade.shape_allows(self, low: F64, high: F64, settings: Settings) -> Bool {
-  shape = Shape.all.get(@shape) else return false
-  match shape {
-    :round => not low >= settings.oval_elongation
-    :oval => high >= settings.oval_elongation and not low >= settings.long_elongation
-    :long => high >= settings.long_elongation
-  }
 }
 
 pub type Verdict = graded(Grade) | cut | clump | debris
@@ -79,7 +68,8 @@ pub spec fn Verdict.suits(
         and identical(grade.length_mm, length_mm)
         and identical(grade.width_mm, decimals.product(measures.width, mm_per_pixel))
         and falls_in(length_mm, grade.size, settings.grade_starts_mm)
-        and grade.shape_allows(elongation, elongation, settings)
+        and grade.known_shape() is some(shape)
+        and shape.allows(elongation, elongation, settings)
     }
   }
 }
@@ -164,9 +154,4 @@ pub fn size_grade(length_mm: F64, starts_mm: [F64]) -> Size {
 pub proof fn longer_is_never_graded_smaller(shorter: F64, longer: F64, starts_mm: [F64]) {
   require shorter <= longer
   claim size_grade(shorter, starts_mm) <= size_grade(longer, starts_mm)
-}
-
-fn shape_of(elongation: F64, settings: Settings) -> Shape {
-  if elongation >= settings.long_elongation { return :long }
-  if elongation >= settings.oval_elongation { :oval } else { :round }
 }

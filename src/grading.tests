@@ -39,11 +39,6 @@ test "at any scale, whole pixels give the exact size, and every limit judges tha
   }
 }
 
-test "an elongation on a limit gets the longer shape" {
-  expect [1.0, 1.29, 1.3, 1.99, 2.0].map(ratio => shape_of(ratio, Settings {}))
-    == [:round, :round, :oval, :oval, :long]
-}
-
 // At 0.09 mm a pixel, the reported length over the reported width rounds to just under 1.3.
 test "a shell that's exactly on a limit gets the longer shape at any scale" {
   measures = Measures { length: 65.0, width: 50.0, notch_depth: 0.0, solidity: 1.0 }

@@ -3,10 +3,11 @@
 import random
 import /oysters { record_tray, summarize_lot }
 import ./calls { mask_of, recorded }
-import ./grading { Grade, Shape }
+import ./grading { Grade }
 import ./head_count { Estimate, Shells }
 import ./pictures { Picture, picture_of }
 import ./report { Oyster, Region, Report }
+import ./shapes { Shape }
 
 fn three_oysters(mm_per_pixel: F64 = 0.25, settings: Settings = Settings {}) -> TrayRecord {
   ovals = [(50.0, 30.0, 36.0, 20.0), (150.0, 30.0, 20.0, 20.0), (240.0, 30.0, 45.0, 15.0)]

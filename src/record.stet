@@ -82,5 +82,5 @@ fn is_possible_grade(grade: Grade, settings: Settings) -> Bool {
   grade.length_mm > 0.0
     and settings.min_length_mm <= grade.length_mm <= settings.max_length_mm
     and grade.size == grading.size_grade(grade.length_mm, settings.grade_starts_mm)
-    and grade.shape <= grading.last_shape.number()
+    and grade.known_shape() is not none
 }

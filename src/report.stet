@@ -7,7 +7,8 @@ import ./tally { Tally, area_of, tally_labels }
 // The pixels that have one label.
 pub data Region {
   label: u32,
-  // How many pixels have the label.
+  // How many pixels have the label. It's an Int, and not a Size, so that a damaged record is
+  // refused: a value from C that doesn't fit its type aborts the process.
   area: Int,
   // Their mean column and row, where the top left pixel is at 0, 0.
   center_x: F64,
@@ -19,7 +20,7 @@ pub data Oyster { region: Region, grade: Grade }
 
 // Every label is in exactly one of the four lists, and each list is in order of label.
 pub data Report {
-  // Labels run from 1 to this.
+  // Labels run from 1 to this. It's an Int for the same reason as a region's area.
   label_count: Int = 0,
   // The size table, which has the whole, single oysters.
   graded: List<Oyster> = [],

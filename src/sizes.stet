@@ -2,7 +2,8 @@
 
 import math
 import ./decimals
-import ./grading { Grade, Shape }
+import ./grading { Grade }
+import ./shapes { Shape }
 
 // How many oysters of one size grade have each shape.
 pub data ShapeCounts { round: Size = 0, oval: Size = 0, long: Size = 0 }
@@ -27,7 +28,8 @@ pub fn count_by_grade(grades: [Grade], size_count: Size) -> List<ShapeCounts> {
 
   var rows = List.filled(size_count, ShapeCounts {})
   for grade in grades {
-    match Shape.all[grade.shape] {
+    shape = grade.known_shape() else panic("a damaged record was let in")
+    match shape {
       :round => rows[grade.size].round += 1
       :oval => rows[grade.size].oval += 1
       :long => rows[grade.size].long += 1

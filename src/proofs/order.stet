@@ -1,9 +1,10 @@
 // Why the order of a lot's trays changes none of its figures.
 
 import /src/count_rule { lot_area, typical_of }
-import /src/grading { Grade, Shape }
+import /src/grading { Grade }
 import /src/record { TrayRecord, graded_in }
 import /src/settings { Settings }
+import /src/shapes { Shape }
 import /src/sizes
 import /src/typical
 
