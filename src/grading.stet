@@ -1,8 +1,7 @@
 // Decides whether a region is one whole oyster, and if so what its grades are.
 
-part proofs/grading
-
 import ./decimals
+import ./millimeters { in_mm }
 import ./outline { Measures }
 import ./settings { Settings }
 import ./shapes { Shape, shape_of }
@@ -102,7 +101,7 @@ pub fn judge(measures: Measures, is_cut: Bool, mm_per_pixel: F64, settings: Sett
   if is_notched(measures, settings) or measures.solidity < min_solidity { return :clump }
 
   width_mm = in_mm(measures.width, mm_per_pixel)
-  proof scaling_keeps_elongation(measures, length_mm, width_mm, mm_per_pixel)
+  proof millimeters.scaling_keeps_elongation(measures, length_mm, width_mm, mm_per_pixel)
   :graded(Grade {
     length_mm,
     width_mm,
@@ -110,22 +109,6 @@ pub fn judge(measures: Measures, is_cut: Bool, mm_per_pixel: F64, settings: Sett
     shape: shape_of(measures.length / measures.width, settings).number(),
   })
 }
-
-// Multiplying the floats could leave a length that's exactly on a limit just below it.
-fn in_mm(pixels: F64, mm_per_pixel: F64) -> F64 {
-  mm = decimals.product(pixels, mm_per_pixel)
-
-  // The claim on shapes rests on this, and no proof can see that a float is near its decimal.
-  if is_ordinary(mm_per_pixel) and is_ordinary(mm) and not is_near(pixels, mm / mm_per_pixel) {
-    panic("a size moves only by rounding")
-  }
-
-  mm
-}
-
-fn is_ordinary(mm: F64) -> Bool { 1e-9 <= mm <= 1e9 }
-
-fn is_near(a: F64, b: F64) -> Bool { b * (1.0 - 1e-14) <= a <= b * (1.0 + 1e-14) }
 
 // Anything hollower isn't one shell, however smooth it is outside. It may be an elastic band.
 const min_solidity = 0.75

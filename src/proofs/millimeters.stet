@@ -1,8 +1,13 @@
 // Why a shape that's chosen in pixels also fits the reported millimeters.
 
-part of grading
+part of millimeters
 
-proof fn scaling_keeps_elongation(measures: Measures, length_mm: F64, width_mm: F64, scale: F64) {
+pub proof fn scaling_keeps_elongation(
+  measures: Measures,
+  length_mm: F64,
+  width_mm: F64,
+  scale: F64,
+) {
   spec applies = is_ordinary(length_mm)
     and is_ordinary(width_mm)
     and is_ordinary(scale)
