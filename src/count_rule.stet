@@ -1,15 +1,9 @@
 // The rule for a head count, as the claims state it. Its arithmetic is exact, and nothing here is
 // built into the library.
 
-import big
+import ./decimal_rule { in_units }
 import ./record { TrayRecord }
 import ./report { Region }
-
-// The decimal that a number prints as, times 10^400.
-pub spec fn in_units(number: F64) -> Int {
-  (digits, exponent) = number.decimal_digits() else return 0
-  digits * big.power(10, exponent + 400)
-}
 
 pub spec fn area_of(pixels: Int, tray: TrayRecord) -> Int {
   pixels * (in_units(tray.mm_per_pixel) * in_units(tray.mm_per_pixel))

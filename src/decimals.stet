@@ -2,17 +2,17 @@
 // the nearest float. It's exact, and an answer that's a float is only rounded once.
 
 import big { Integer }
-import ./count_rule { in_units }
+import ./decimal_rule { in_units }
 
 // Every float's decimal is a whole number of 10^-400.
 const places = 400
 
-// Returns a number in those units.
-pub fn exact(number: F64) -> Integer {
+// Returns a number in those units, with nothing rounded.
+pub fn scaled_by_1e400(number: F64) -> Integer {
   claim result.value() == in_units(number)
 
   (digits, exponent) = digits_of(number)
-  power_of_ten(exponent).mul_int(digits)
+  scaled_power_of_ten(exponent).mul_int(digits)
 }
 
 // Returns infinity if it's too large for a float. Neither number is negative.
@@ -25,7 +25,7 @@ pub fn product(a: F64, b: F64) -> F64 {
   "{digits}e{exponent}".to_float() else F64.infinity()
 }
 
-pub fn mean(numbers: [F64]) -> F64 {
+pub fn exact_mean(numbers: [F64]) -> F64 {
   // Those with the same exponent are added up first, since big numbers are slow.
   var sums = Map<Int, i128>(), total = Integer.from_int(0)
   for number in numbers {
@@ -34,14 +34,15 @@ pub fn mean(numbers: [F64]) -> F64 {
   }
 
   for exponent, sum in sums {
-    total = total.add(power_of_ten(exponent).mul(Integer.from_i128(sum)))
+    total = total.add(scaled_power_of_ten(exponent).mul(Integer.from_i128(sum)))
   }
 
-  total.divide_to_float(exact(1.0).mul_int(numbers.size)) else panic("a mean needs a number")
+  total.divide_to_float(scaled_by_1e400(1.0).mul_int(numbers.size))
+    else panic("a mean needs a number")
 }
 
 fn digits_of(number: F64) -> (Int, Int) {
   number.decimal_digits() else panic("scales, lengths and areas are finite")
 }
 
-fn power_of_ten(exponent: Int) -> Integer { Integer.from_int(10).pow(places + exponent) }
+fn scaled_power_of_ten(exponent: Int) -> Integer { Integer.from_int(10).pow(places + exponent) }

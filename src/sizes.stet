@@ -65,15 +65,16 @@ pub fn describe(lengths_mm: [F64]) -> Lengths? {
   // the longest, no sum or square overflows.
   (_, exponent) = longest_mm.frexp()
   extras = lengths_mm.map(length => (length - shortest_mm).ldexp(-exponent))
-  mean_extra = mean(extras)
-  variance = mean(extras.map(extra => (extra - mean_extra) * (extra - mean_extra)))
+  mean_extra = float_mean(extras)
+  variance = float_mean(extras.map(extra => (extra - mean_extra) * (extra - mean_extra)))
   Lengths {
     shortest_mm,
-    median_mm: decimals.mean([below, above]),
-    mean_mm: decimals.mean(lengths_mm),
+    median_mm: decimals.exact_mean([below, above]),
+    mean_mm: decimals.exact_mean(lengths_mm),
     longest_mm,
     deviation_mm: variance.sqrt().ldexp(exponent),
   }
 }
 
-fn mean(values: [F64]) -> F64 { math.exact_sum(values) / F64(values.size) }
+// The deviation is worked out in floats, and not from the lengths' decimals.
+fn float_mean(values: [F64]) -> F64 { math.exact_sum(values) / F64(values.size) }

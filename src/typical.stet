@@ -5,8 +5,9 @@
 // some regions of exactly two and a half shells down.
 
 import big { Integer }
-import ./count_rule { Typical, in_units, lot_area }
-import ./decimals { exact }
+import ./count_rule { Typical, lot_area }
+import ./decimal_rule { in_units }
+import ./decimals { scaled_by_1e400 }
 import ./record { LotProblem, TrayRecord }
 
 // Where the typical shell's area came from.
@@ -29,7 +30,7 @@ pub fn find(trays: [TrayRecord], given_mm2: F64?) -> TypicalShell? fails LotProb
   if given_mm2 is some(area_mm2) {
     if not 0.0 < area_mm2 < F64.infinity() { fail :bad_typical_area }
     return TypicalShell {
-      total_area: exact_area(area_mm2),
+      total_area: scaled_by_1e800(area_mm2),
       shell_count: 1,
       area_mm2,
       source: :given,
@@ -52,7 +53,7 @@ pub fn find(trays: [TrayRecord], given_mm2: F64?) -> TypicalShell? fails LotProb
 // Returns none if no oyster was graded, or if their mean area is too large for a float.
 pub fn mean_area_mm2(trays: [TrayRecord]) -> F64? {
   shell_count = trays.sum(tray => tray.report.graded.size)
-  graded_area(trays).divide_to_float(exact_area(1.0).mul_int(shell_count))
+  graded_area(trays).divide_to_float(scaled_by_1e800(1.0).mul_int(shell_count))
 }
 
 pub fn graded_area(trays: [TrayRecord]) -> Integer {
@@ -85,9 +86,9 @@ pub fn TypicalShell.count_in(self, pixels: Size, pixel_area: Integer) -> Int? {
 pub fn pixel_area(mm_per_pixel: F64) -> Integer {
   claim result.value() == in_units(mm_per_pixel) * in_units(mm_per_pixel)
 
-  side = exact(mm_per_pixel)
+  side = scaled_by_1e400(mm_per_pixel)
   side.mul(side)
 }
 
 // It's a strip 1 mm wide.
-fn exact_area(area_mm2: F64) -> Integer { exact(area_mm2).mul(exact(1.0)) }
+fn scaled_by_1e800(area_mm2: F64) -> Integer { scaled_by_1e400(area_mm2).mul(scaled_by_1e400(1.0)) }
